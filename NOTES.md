@@ -1,0 +1,19 @@
+# Notes
+
+## Open questions about the spec
+- **Which time puts an event in a slice?** We use the time at which the worker reads it, and ignore
+  any timestamp in the event. So a sender's wrong clock can't expire a window, but a backlog or a
+  replayed log counts as happening now.
+- **Does "processed events" include those that a late counter still holds?** We make the range right
+  either way. A partial chart's low ends leave them out, and its high ends allow for all of them.
+- **Are reads and likes one score?** The spec gives no weights, so each has its own chart.
+- **What is a fast riser?** A title that certainly had more events in the newest few slices than in
+  the same number of slices before them. Risers are ranked by that gain, and not by a ratio.
+
+## Rules that must always hold
+1. A title's true count is never outside the range that was published for it.
+2. A title is never called certainly ahead of one whose range overlaps its own.
+3. Each event is counted once, in one time slice, and an expired slice has no effect on a chart.
+4. A counter never tracks more than its fixed number of titles, and it replaces only a smallest one.
+5. A late counter never holds up a chart, and a chart that lacks its events says that it's partial.
+6. A slow publisher never holds up the counting, and the next chart that it gets is the newest.
