@@ -29,8 +29,8 @@ pub type Counts {
   }
 
 // The range holds the title's true count, whichever titles the pending events are for.
-pub spec fn Counts.is_covered(self, title: Str, range: Range) -> Bool {
-  range.low <= occurrences(@events, title) and occurrences(@events, title) + @pending <= range.high
+pub spec fn Counts.is_covered(self, title: Str, low: Int, high: Int) -> Bool {
+  low <= occurrences(@events, title) and occurrences(@events, title) + @pending <= high
 }
 
 pub fn Counts.new(pending: Size) -> Counts {
@@ -80,7 +80,7 @@ spec fn has_slot_added(
 }
 
 pub fn Counts.range_of(self, title: Str) -> Range {
-  claim @is_covered(title, result)
+  claim @is_covered(title, result.low, result.high)
   claim result.high - result.low <= @floor + @pending
 
   share = @shares.get(title) else return @untracked_range()
@@ -89,3 +89,15 @@ pub fn Counts.range_of(self, title: Str) -> Range {
 
 // The range of any title that no summary tracks.
 pub fn Counts.untracked_range(self) -> Range { Range { low: 0, high: @floor + @pending } }
+
+// The range of each title that some summary tracks.
+pub fn Counts.ranges(self) -> Map<Text, Range> {
+  claim every title, range in result { @is_covered(title, range.low, range.high) }
+  claim every title: Text {
+    result.has(title) or @is_covered(title, 0, @floor + @pending)
+  }
+
+  var ranges = Map<Text, Range>()
+  for title, _ in @shares { ranges[title] = @range_of(title) }
+  ranges
+}

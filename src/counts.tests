@@ -1,15 +1,4 @@
-import ./summary { Capacity }
-
-fn merged(capacity: Capacity, streams: [Str], pending: Size = 0) -> Counts {
-  var counts = Counts.new(pending)
-  for stream in streams {
-    var summary = Summary.new(capacity)
-    for title in stream.words() { summary.add(title) }
-    counts.merge(summary)
-  }
-
-  counts
-}
+import ./helpers { merged }
 
 test "summaries with room to spare add up exactly" {
   counts = merged(2, ["a a b", "a c"])

@@ -1,0 +1,138 @@
+// Puts titles in order by their ranges, and says which places are too close to call.
+import ./counts { Counts, Range }
+import ./summary { occurrences }
+
+// A lead is certain if it's over every title below, whether or not that title is listed.
+pub type Lead = certain | too_close
+
+pub data Place { title: Text, low: Int, high: Int, lead: Lead }
+
+// No title that's left out of `places` is above `others_at_most`.
+pub data Ranking { places: List<Place>, others_at_most: Int }
+
+// A lead is called certain exactly when its range is wholly above all those below it.
+pub spec fn Ranking.has_honest_leads(self) -> Bool {
+  every at, place in @places {
+    (place.lead is :certain) == is_above_the_rest(@places, @others_at_most, at)
+  }
+}
+
+spec fn is_above_the_rest(places: [Place], others_at_most: Int, at: Int) -> Bool {
+  require 0 <= at < places.size
+
+  places[at].low > others_at_most
+    and every below in at + 1..places.size { places[at].low > places[below].high }
+}
+
+pub spec fn Ranking.lists(self, title: Str) -> Bool {
+  any place in @places { place.title == title }
+}
+
+// Every title's true count is within what the ranking says of it.
+pub spec fn Ranking.covers(self, counts: Counts) -> Bool {
+  (every place in @places { counts.is_covered(place.title, place.low, place.high) })
+    and every title: Text {
+      @lists(title) or counts.is_covered(title, 0, @others_at_most)
+    }
+}
+
+// Ranks the titles with the most events.
+pub fn top(counts: Counts, max_places: Size) -> Ranking {
+  claim result.covers(counts) and result.has_honest_leads()
+
+  // A title that's called certainly ahead truly has more events than any title not placed above it,
+  // even if all of the pending events turn out to be for that other title.
+  claim every at, place in result.places {
+    if place.lead is :certain {
+      every rival: Text {
+        result.places[..at + 1].any(above => above.title == rival)
+          or occurrences(counts.events, rival) + counts.pending
+            < occurrences(counts.events, place.title)
+      }
+    }
+  }
+
+  rank(counts.ranges(), counts.untracked_range().high, max_places)
+}
+
+// Lists the titles that are certainly above 0, by their low ends, since those are what's known to
+// have happened. No title that's missing from `ranges` may be above `untracked_high`.
+fn rank(ranges: Map<Text, Range>, untracked_high: Int, max_places: Size) -> Ranking {
+  claim result.has_honest_leads()
+  claim every place in result.places {
+    ranges.get(place.title) == Range { low: place.low, high: place.high } and place.low > 0
+  }
+
+  claim result.others_at_most >= untracked_high
+  claim every title, range in ranges { result.lists(title) or range.high <= result.others_at_most }
+
+  // A title above 0 is left out only if the places are all taken, by titles that are no lower.
+  claim result.places.size <= max_places
+  claim every title, range in ranges {
+    result.lists(title)
+      or range.low <= 0
+      or (result.places.size == max_places
+        and every place in result.places { place.low >= range.low })
+  }
+
+  entries = highest_first(ranges)
+  var listed: Size = 0
+  while listed < min(max_places, entries.size) and entries[listed].value.low > 0 { listed += 1 }
+
+  var others_at_most = untracked_high
+  for at in listed..entries.size { others_at_most = max(others_at_most, entries[at].value.high) }
+
+  places = entries[..listed].map(entry => Place {
+    title: entry.key,
+    low: entry.value.low,
+    high: entry.value.high,
+    lead: :too_close,
+  })
+
+  ranking = call_leads(places, others_at_most)
+  prove every at in 0..listed {
+    ranking.places[at].title == entries[at].key and ranking.places[at].low == entries[at].value.low
+  }
+
+  ranking
+}
+
+// Ties go by title, so that the order doesn't depend on which counter saw a title first.
+fn highest_first(ranges: Map<Text, Range>) -> List<MapEntry<Text, Range>> {
+  claim every entry in result { ranges.get(entry.key) == entry.value }
+  claim every title, range in ranges {
+    any entry in result { entry.key == title and entry.value == range }
+  }
+
+  claim every at, entry in result {
+    every above in 0..at { result[above].value.low >= entry.value.low }
+  }
+
+  var entries = ranges.entry_list()
+  entries.sort_by(entry => (-entry.value.low, -entry.value.high, entry.key[..]))
+  entries
+}
+
+// A title far down may have a wide range, so a place is compared with all below it, and not only
+// with the next.
+fn call_leads(take places: List<Place>, others_at_most: Int) -> Ranking {
+  claim result.has_honest_leads()
+  claim result.others_at_most == others_at_most and result.places.size == old places.size
+  claim every at, place in result.places { place == Place { ..(old places)[at], lead: place.lead } }
+
+  var highest_below = others_at_most
+  for at in reverse 0..places.size {
+    invariant highest_below >= others_at_most
+    invariant every below in at..places.size { places[below].high <= highest_below }
+    invariant highest_below == others_at_most
+      or any below in at..places.size { places[below].high == highest_below }
+    invariant every done in at..places.size {
+      (places[done].lead is :certain) == is_above_the_rest(places, others_at_most, done)
+    }
+
+    places[at].lead = if places[at].low > highest_below { :certain } else { :too_close }
+    highest_below = max(highest_below, places[at].high)
+  }
+
+  Ranking { places, others_at_most }
+}

@@ -1,0 +1,36 @@
+import ./helpers { merged }
+
+fn Ranking.outline(self) -> Text {
+  places = @places.map(place => "{place.title} {place.low}-{place.high} {place.lead.name}")
+  "{places.join(", ")}; others {@others_at_most}"
+}
+
+test "exact counts are certain, unless they tie" {
+  expect top(merged(9, ["d c c b b a a a"]), 9).outline()
+    == "a 3-3 certain, b 2-2 too_close, c 2-2 certain, d 1-1 certain; others 0"
+}
+
+test "ranges that only touch are too close" {
+  expect top(merged(9, ["a a a b"], pending: 2), 9).outline()
+    == "a 3-5 too_close, b 1-3 too_close; others 2"
+  expect top(merged(9, ["a a a b"], pending: 1), 9).outline()
+    == "a 3-4 certain, b 1-2 too_close; others 1"
+}
+
+test "a title that just missed the list can make the last place too close" {
+  expect top(merged(9, ["a a b b c"]), 1).outline() == "a 2-2 too_close; others 2"
+}
+
+test "a wide range far down makes a lead too close, though the next place is clearly behind" {
+  ranges = Map<Text, Range>.of_pairs([
+    ("a", Range { low: 100, high: 100 }),
+    ("b", Range { low: 90, high: 90 }),
+    ("c", Range { low: 10, high: 120 }),
+  ])
+  expect rank(ranges, 0, 3).outline()
+    == "a 100-100 too_close, b 90-90 too_close, c 10-120 certain; others 0"
+}
+
+test "no events make an empty ranking" {
+  expect top(merged(9, []), 9) == Ranking { places: [], others_at_most: 0 }
+}
