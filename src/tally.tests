@@ -1,0 +1,47 @@
+fn tally_of(lines: [Str]) -> Tally {
+  var tally = Tally.new(0, 9)
+  tally.add_batch(Batch { slice: 0, first_line: 11, content: :lines(lines.join("\n").bytes) })
+  tally
+}
+
+test "reads and likes are counted apart, however their JSON is spelled" {
+  tally = tally_of([
+    `{"kind":"read","title":"달빛"}`,
+    `{ "title": "\ub2ec\ube5b", "kind": "read", "user": 7 }` + "\r",
+    `{"kind":"like","title":"달빛"}`,
+  ])
+  expect tally.reads.slots["달빛"].count == 2 and tally.likes.slots["달빛"].count == 1
+  expect tally.lines == 3 and tally.rejected == 0
+}
+
+test "a blank line is passed over" {
+  tally = tally_of(["", " \r", ""])
+  expect tally.lines == 3 and tally.rejected == 0
+}
+
+test "a line that isn't an event is rejected, and the next is still counted" {
+  bad = each(
+    "read a",
+    `{"kind":"read"}`,
+    `{"kind":"share","title":"a"}`,
+    `{"kind":"read","title":""}`,
+    `{"kind":"read","title":7}`,
+    `{"kind":"read","title":"a"`,
+  )
+  tally = tally_of(["", bad, bad, `{"kind":"read","title":"b"}`])
+  expect tally.lines == 4 and tally.rejected == 2 and tally.first_rejection?.line == 12
+  expect tally.reads.slots.keys() == ["b"]
+}
+
+test "a line that's too long is rejected" {
+  var tally = Tally.new(0, 9)
+  tally.add_batch(Batch { slice: 0, first_line: 5, content: :too_long })
+  expect tally.lines == 1
+  expect tally.first_rejection == Rejection { line: 5, reason: "the line is too long" }
+}
+
+test "every line is accounted for, whatever its bytes" (bytes: List<u8>) {
+  var tally = Tally.new(0, 1)
+  tally.add_batch(Batch { slice: 0, first_line: 1, content: :lines(bytes) })
+  expect tally.lines == bytes.count(byte => byte == '\n') + 1
+}
