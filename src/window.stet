@@ -1,0 +1,131 @@
+// The rolling window: the tallies of the slices that haven't expired, and how many lines the
+// counters still owe for each. Slices are numbered from 0.
+import ./counts { Counts }
+import ./summary { occurrences }
+import ./tally { Kind, Tally }
+
+pub type Length = Size where it >= 1
+
+// The slices from `start` up to `end`, which isn't included.
+pub data Span { start: Int, end: Int }
+
+pub fn Span.has(self, slice: Int) -> Bool { @start <= slice < @end }
+
+pub type Window {
+  // How many closed slices a chart covers.
+  pub readonly length: Length,
+
+  // The slices before this one are closed, and take no more lines.
+  pub readonly open: Size = 0,
+
+  // By slice, the lines that have been admitted and aren't in a tally here yet.
+  pub readonly pending: Map<Int, Size> = Map(),
+
+  // These are frozen so that a copy of the window is cheap.
+  pub readonly tallies: List<Frozen<Tally>> = [],
+}
+  // Nothing is kept of an expired slice.
+  claim every tally in @tallies { tally.slice >= @open - @length }
+  claim every slice, _ in @pending { slice >= @open - @length }
+
+// How many events of this kind the title has in the tallies of slices `start` to `end - 1`.
+pub spec fn true_count(
+  tallies: [Frozen<Tally>],
+  kind: Kind,
+  start: Int,
+  end: Int,
+  title: Str,
+) -> Int {
+  tallies.sum(tally => {
+    if start <= tally.slice < end { occurrences(tally.summary(kind).events, title) } else { 0 }
+  })
+}
+
+pub spec fn Window.owed(self, start: Int, end: Int) -> Int {
+  @pending.entry_list().sum(entry => if start <= entry.key < end { entry.value } else { 0 })
+}
+
+pub fn Window.new(length: Length) -> Window { Window { length } }
+
+// The slices that a chart covers now.
+pub fn Window.span(self) -> Span { Span { start: max(@open - @length, 0), end: @open } }
+
+// Records lines that are about to go to a counter, and returns the slice that they belong to. That
+// is the slice by the clock, unless it was closed after the clock was read.
+pub fn Window.admit(edit self, by_clock: Size, lines: Size) -> Size {
+  claim result >= @open and (result == by_clock or by_clock < @open)
+  claim @pending.get(result) == ((old @pending).get(result) else 0) + lines
+  claim every other: Int {
+    other == result or @pending.get(other) == (old @pending).get(other)
+  }
+
+  claim identical(self, Window { ..old self, pending: @pending })
+
+  slice = max(by_clock, @open)
+  @pending.get_or_insert(slice, 0) += lines
+  slice
+}
+
+// Takes a counter's tally, however late it is, unless its slice has expired.
+pub fn Window.hand_in(edit self, take tally: Frozen<Tally>) {
+  claim if old tally.slice < @open - @length {
+    identical(self, old self)
+  } else {
+    identical(@tallies, old @tallies + [old tally])
+      and (@pending.get(old tally.slice) else 0)
+        == ((old @pending).get(old tally.slice) else 0) - old tally.lines
+  }
+
+  claim every other: Int {
+    other == old tally.slice or @pending.get(other) == (old @pending).get(other)
+  }
+
+  claim @open == old @open
+
+  if tally.slice < @open - @length { return }
+  edit owed = @pending.get(tally.slice) else panic("a tally's lines have been admitted")
+  owed -= tally.lines
+  if owed == 0 { @pending.swap_remove(tally.slice) }
+  @tallies.push(tally)
+}
+
+// Closes every slice up to this one, which expires those that no longer fit in the window.
+pub fn Window.close(edit self, last: Size) {
+  require last >= @open
+  claim @open == last + 1
+  claim identical(@tallies, (old @tallies).filter(tally => tally.slice > last - @length))
+  claim every slice: Int {
+    slice <= last - @length or @pending.get(slice) == (old @pending).get(slice)
+  }
+
+  oldest = last + 1 - @length
+  @tallies.retain(tally => tally.slice >= oldest)
+  @pending.retain((slice, _) => slice >= oldest)
+  @open = last + 1
+}
+
+pub fn Window.pending_in(self, span: Span) -> Size {
+  claim result == @owed(span.start, span.end)
+
+  @pending.entry_list().sum(entry => if span.has(entry.key) { entry.value } else { 0 })
+}
+
+pub fn Window.counts(self, kind: Kind, span: Span) -> Counts {
+  claim every title: Text {
+    occurrences(result.events, title) == true_count(@tallies, kind, span.start, span.end, title)
+  }
+
+  claim result.pending == @owed(span.start, span.end)
+
+  var counts = Counts.new(@pending_in(span))
+  for at, tally in @tallies {
+    invariant every title: Text {
+      occurrences(counts.events, title)
+        == true_count(@tallies[..at], kind, span.start, span.end, title)
+    }
+
+    if span.has(tally.slice) { counts.merge(tally.summary(kind)) }
+  }
+
+  counts
+}
