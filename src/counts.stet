@@ -11,6 +11,9 @@ data Share { low: Size = 0, above_floor: Size = 0 }
 pub type Counts {
   shares: Map<Text, Share> = Map(),
 
+  // How many events the summaries have counted.
+  pub readonly total: Size = 0,
+
   // The sum of the summaries' floors.
   pub readonly floor: Size = 0,
 
@@ -20,6 +23,7 @@ pub type Counts {
   // The title of each event in the summaries.
   pub readonly events: ProofOnly<List<Text>> = proof_only([]),
 }
+  claim @total == @events.size
   claim every _, share in @shares { share.above_floor <= share.low }
   claim every title: Text {
     match @shares.get(title) {
@@ -44,6 +48,7 @@ pub fn Counts.merge(edit self, summary: Summary) {
   claim @floor == old @floor + summary.floor and @pending == old @pending
 
   add_slots(edit @shares, summary)
+  @total += summary.slots.values().sum(slot => slot.count)
   @floor += summary.floor
   @events = proof_only(@events + summary.events)
 }

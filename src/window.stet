@@ -47,8 +47,8 @@ pub spec fn Window.owed(self, start: Int, end: Int) -> Int {
 
 pub fn Window.new(length: Length) -> Window { Window { length } }
 
-// The slices that a chart covers now.
-pub fn Window.span(self) -> Span { Span { start: max(@open - @length, 0), end: @open } }
+// The slices that a chart covers now. It starts below 0 until the window has filled.
+pub fn Window.span(self) -> Span { Span { start: @open - @length, end: @open } }
 
 // Records lines that are about to go to a counter, and returns the slice that they belong to. That
 // is the slice by the clock, unless it was closed after the clock was read.

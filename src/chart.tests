@@ -1,0 +1,44 @@
+import ./helpers { admit, record }
+import ./ranking { Place }
+
+fn chart_of(window: Window) -> Chart {
+  period = Period { from: Moment.epoch(), to: Moment.epoch() + 10s }
+  Chart.of(window, Rules { max_places: 2 }, period)
+}
+
+test "a chart's JSON" {
+  var window = Window.new(3)
+  record(edit window, 0, "달빛 달빛 탑 검")
+  record(edit window, 0, "탑", :like)
+  window.close(0)
+  expect json.encode(chart_of(window))
+    == `{"slice":0,"period":{"from":"1970-01-01T00:00:00.000Z","to":"1970-01-01T00:00:10.000Z"},`
+      + `"partial":false,"pending":0,"reads":{"events":4,"top":{"places":[`
+      + `{"title":"달빛","low":2,"high":2,"lead":"certain"},`
+      + `{"title":"검","low":1,"high":1,"lead":"too_close"}],"others_at_most":1}},`
+      + `"likes":{"events":1,"top":{"places":[`
+      + `{"title":"탑","low":1,"high":1,"lead":"certain"}],"others_at_most":0}}}`
+}
+
+test "a partial chart doesn't call a lead that the late counter could overturn" {
+  var window = Window.new(3)
+  record(edit window, 0, "a a b")
+  late = admit(edit window, 0, "b b")
+  window.close(0)
+  partial = chart_of(window)
+  expect partial.is_partial and partial.pending == 2 and partial.reads.events == 3
+  expect partial.reads.top.places[0] == Place { title: "a", low: 2, high: 4, lead: :too_close }
+
+  window.hand_in(late)
+  whole = chart_of(window)
+  expect not whole.is_partial and whole.reads.events == 5
+  expect whole.reads.top.places[0] == Place { title: "b", low: 3, high: 3, lead: :certain }
+}
+
+test "lines of the open slice neither count nor make a chart partial" {
+  var window = Window.new(3)
+  record(edit window, 1, "a")
+  _ = admit(edit window, 1, "b")
+  window.close(0)
+  expect not chart_of(window).is_partial and chart_of(window).reads.events == 0
+}
