@@ -3,7 +3,7 @@ import ./ranking { Place }
 
 fn chart_of(window: Window) -> Chart {
   period = Period { from: Moment.epoch(), to: Moment.epoch() + 10s }
-  Chart.of(window, Rules { max_places: 2 }, period)
+  Chart.of(window, Rules { max_places: 2, rise_slices: 1 }, period)
 }
 
 test "a chart's JSON" {
@@ -15,9 +15,9 @@ test "a chart's JSON" {
     == `{"slice":0,"period":{"from":"1970-01-01T00:00:00.000Z","to":"1970-01-01T00:00:10.000Z"},`
       + `"partial":false,"pending":0,"reads":{"events":4,"top":{"places":[`
       + `{"title":"달빛","low":2,"high":2,"lead":"certain"},`
-      + `{"title":"검","low":1,"high":1,"lead":"too_close"}],"others_at_most":1}},`
+      + `{"title":"검","low":1,"high":1,"lead":"too_close"}],"others_at_most":1},"rising":null},`
       + `"likes":{"events":1,"top":{"places":[`
-      + `{"title":"탑","low":1,"high":1,"lead":"certain"}],"others_at_most":0}}}`
+      + `{"title":"탑","low":1,"high":1,"lead":"certain"}],"others_at_most":0},"rising":null}}`
 }
 
 test "a partial chart doesn't call a lead that the late counter could overturn" {
@@ -41,4 +41,22 @@ test "lines of the open slice neither count nor make a chart partial" {
   _ = admit(edit window, 1, "b")
   window.close(0)
   expect not chart_of(window).is_partial and chart_of(window).reads.events == 0
+}
+
+test "risers compare the newest slices with those just before them" {
+  var window = Window.new(3)
+  record(edit window, 0, "new new new new new")
+  record(edit window, 1, "hit hit hit")
+  record(edit window, 2, "hit hit hit new new")
+  window.close(2)
+  expect chart_of(window).reads.rising?.places
+    == [Place { title: "new", low: 2, high: 2, lead: :certain }]
+}
+
+test "there are no risers without two periods to compare" {
+  (length, last) = each((3, 0), (1, 5))
+  var window = Window.new(length)
+  record(edit window, last, "a")
+  window.close(last)
+  expect chart_of(window).reads.rising is none
 }

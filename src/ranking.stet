@@ -55,6 +55,50 @@ pub fn top(counts: Counts, max_places: Size) -> Ranking {
   rank(counts.ranges(), counts.untracked_range().high, max_places)
 }
 
+// The range holds the title's true gain, whichever titles the pending events are for.
+pub spec fn is_gain_covered(
+  before: Counts,
+  after: Counts,
+  title: Str,
+  low: Int,
+  high: Int,
+) -> Bool {
+  gain = occurrences(after.events, title) - occurrences(before.events, title)
+  low <= gain - before.pending and gain + after.pending <= high
+}
+
+// Ranks the titles that certainly gained events from one period to the next, by that gain.
+pub fn rising(before: Counts, after: Counts, max_places: Size) -> Ranking {
+  claim result.has_honest_leads()
+  claim every place in result.places {
+    place.low > 0 and is_gain_covered(before, after, place.title, place.low, place.high)
+  }
+
+  claim every title: Text {
+    result.lists(title)
+      or occurrences(after.events, title) + after.pending - occurrences(before.events, title)
+        <= result.others_at_most
+  }
+
+  rank(gain_ranges(before, after), after.untracked_range().high, max_places)
+}
+
+// The range of the gain of each title that's tracked in the later period.
+fn gain_ranges(before: Counts, after: Counts) -> Map<Text, Range> {
+  claim every title, gain in result { is_gain_covered(before, after, title, gain.low, gain.high) }
+  claim every title: Text {
+    result.has(title) or occurrences(after.events, title) <= after.floor
+  }
+
+  var gains = Map<Text, Range>()
+  for title, now in after.ranges() {
+    earlier = before.range_of(title)
+    gains[title] = Range { low: now.low - earlier.high, high: now.high - earlier.low }
+  }
+
+  gains
+}
+
 // Lists the titles that are certainly above 0, by their low ends, since those are what's known to
 // have happened. No title that's missing from `ranges` may be above `untracked_high`.
 fn rank(ranges: Map<Text, Range>, untracked_high: Int, max_places: Size) -> Ranking {

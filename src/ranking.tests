@@ -34,3 +34,17 @@ test "a wide range far down makes a lead too close, though the next place is cle
 test "no events make an empty ranking" {
   expect top(merged(9, []), 9) == Ranking { places: [], others_at_most: 0 }
 }
+
+test "risers go by their gain, and steady or falling titles aren't listed" {
+  before = merged(9, ["big big big big steady falling falling"])
+  after = merged(9, ["big big big big big steady falling new new new"])
+  expect rising(before, after, 9).outline() == "new 3-3 certain, big 1-1 certain; others 0"
+}
+
+test "a title that was only dropped from the earlier summary isn't a riser" {
+  expect rising(merged(1, ["a a b"]), merged(1, ["a a"]), 9).outline() == "; others 2"
+}
+
+test "a title isn't a riser just because its earlier events are late" {
+  expect rising(merged(9, [], pending: 2), merged(9, ["a a"]), 9).places.is_empty()
+}
