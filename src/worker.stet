@@ -1,0 +1,154 @@
+// Runs the stages of the worker, each on a thread of its own:
+//
+//   reader -> queue of batches -> counters -> ledger -> chart maker -> outbox -> publisher
+//
+// Any free counter takes the next batch, so one popular title doesn't overload one counter. Only
+// the reader can be canceled. Each other stage ends once the one before it has, and its work is
+// done.
+import cores
+import queue
+import system
+import tasks
+import ./chart { Chart, Rules }
+import ./ledger { Books, Ledger, progress }
+import ./outbox { Newest, Outbox }
+import ./schedule { Schedule, SliceDuration }
+import ./summary { Capacity }
+import ./tally { Batch, Content, Tally }
+import ./window { Length }
+
+// A program can have 256 threads, and the other stages take three.
+pub type CounterCount = Int where 1 <= it <= 253
+
+pub data Settings {
+  counters: CounterCount,
+  capacity: Capacity,
+  slice: SliceDuration,
+  length: Length,
+
+  // How long after a slice's end its chart waits for the counters.
+  grace: Duration,
+  rules: Rules,
+}
+
+// A piece of the input, whose lines are numbered from 1.
+pub data Lines { first: Size, count: Size, content: Content }
+
+locked port Batches = queue.Queue<Batch> { handle }
+
+fn batches(take request: queue.Request<Batch>) -> queue.Response<Batch> { Batches.handle(request) }
+
+// Counts all that `read` gets from the source that `open` makes, and publishes a chart for each
+// slice and a last one at the end. Returns the number of lines that were rejected. `count` is how a
+// counter adds a batch to its tally, which a test can slow down.
+pub fn run<S: Owned, E: Copy>(
+  settings: Settings,
+  open: concurrent fn() -> S fails E,
+  read: concurrent fn(edit S) -> Lines? fails E,
+  count: concurrent fn(edit Tally, Batch),
+  publish: concurrent fn(Chart) fails E,
+) -> Size {
+  schedule = Schedule { started: Clock.monotonic(), started_on: Clock.now(), slice: settings.slice }
+  with Batches = queue.Queue<Batch>.new(2 * settings.counters),
+      Ledger = Books.new(settings.length),
+      Outbox = Newest.new() {
+    cores.each(3 + settings.counters, stage => match stage {
+      0 => run_reader(schedule, open, read)
+      1 => tasks.uncanceled(forever, () => run_chart_maker(settings, schedule))
+      2 => tasks.uncanceled(forever, () => outbox.deliver(publish))
+      else => tasks.uncanceled(forever, () => run_counter(settings.capacity, schedule, count))
+    })
+
+    Ledger.rejected_lines()
+  }
+}
+
+fn run_reader<S: Owned, E>(
+  schedule: Schedule,
+  open: fn() -> S fails E,
+  read: fn(edit S) -> Lines? fails E,
+) {
+  {
+    var source = open()
+    while not tasks.is_canceled() and read(edit source) is some(lines) { dispatch(schedule, lines) }
+  } catch e {
+    end_input(schedule)
+    fail e
+  }
+
+  end_input(schedule)
+}
+
+// Waits while the queue is full, so a flood slows the sender down and loses nothing.
+fn dispatch(schedule: Schedule, take lines: Lines) {
+  slice = Ledger.admit(schedule.slice_at(Clock.monotonic()), lines.count)
+  batch = Batch { slice, first_line: lines.first, content: lines.content }
+
+  // The ledger now expects these lines, so a cancel mustn't drop them.
+  was_queued = tasks.uncanceled(forever, () => queue.put(batches, batch))
+  if not was_queued { panic("the queue is open until the input ends") }
+}
+
+fn end_input(schedule: Schedule) {
+  Ledger.end_input(schedule.slice_at(Clock.monotonic()))
+  queue.close(batches)
+}
+
+fn run_counter(capacity: Capacity, schedule: Schedule, count: fn(edit Tally, Batch)) {
+  var next = queue.pop(batches)
+  while next is :ok(first) {
+    var tally = Tally.new(first.slice, capacity)
+    while next is :ok(batch) and batch.slice == tally.slice {
+      count(edit tally, batch)
+      next = pop_before(schedule.end_of(tally.slice))
+    }
+
+    hand_in(Frozen.of(tally))
+    if next is :not_yet { next = queue.pop(batches) }
+  }
+}
+
+// A batch that's already queued is returned even after the deadline, so that a backlog goes into
+// one tally and not into one for each batch.
+fn pop_before(deadline: MonotonicTime) -> tasks.Next<Batch> {
+  next = queue.try_pop(batches)
+  if next is not :not_yet { return next }
+  tasks.limit_waits(time_until(deadline), () => queue.pop(batches))
+}
+
+// Logs once for each tally, so a flood of bad lines doesn't become a flood of messages.
+fn hand_in(tally: Frozen<Tally>) {
+  Ledger.hand_in(tally)
+  if tally.first_rejection is some(first) {
+    reason = system.unquoted_line(first.reason)
+    Log.line("trending: line {first.line}: {reason} ({tally.rejected} rejected by this counter)")
+  }
+}
+
+fn run_chart_maker(settings: Settings, schedule: Schedule) {
+  var slice: Size = 0
+  loop {
+    wait_for_end(schedule, slice)
+
+    // After a stall, the charts that are already out of date aren't made.
+    slice = max(slice, schedule.slice_at(Clock.monotonic()) - 1)
+    Ledger.close(slice)
+    deadline = schedule.end_of(slice) + settings.grace
+    _ = progress.wait_until(time_until(deadline), () => Ledger.is_complete())
+
+    // This is asked before the snapshot, so that the last chart can't miss a tally.
+    is_last = Ledger.is_finished_by(slice)
+    window = Ledger.snapshot()
+    period = schedule.period(window.span(), Clock.monotonic())
+    Outbox.offer(Chart.of(window, settings.rules, period))
+    if is_last { return Outbox.close() }
+    slice += 1
+  }
+}
+
+// A slice ends early if the input has ended and all of it is counted.
+fn wait_for_end(schedule: Schedule, slice: Size) {
+  _ = progress.wait_until(time_until(schedule.end_of(slice)), () => Ledger.is_finished_by(slice))
+}
+
+fn time_until(deadline: MonotonicTime) -> Duration { max(deadline - Clock.monotonic(), 0s) }
