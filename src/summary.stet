@@ -1,6 +1,6 @@
 // The Space-Saving algorithm, which counts any number of titles in a fixed number of slots.
 
-pub type Capacity = Size where it >= 1
+pub type Capacity = Int where 1 <= it
 
 // `error` is the part of `count` that was inherited from the title that had the slot before.
 pub data Slot { count: Size, error: Size }

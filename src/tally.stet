@@ -2,6 +2,9 @@
 import json { Json }
 import ./summary { Capacity, Summary }
 
+// Without a limit on a title's size, a fixed number of slots wouldn't be a fixed amount of memory.
+pub const max_line_bytes = 64 * 1024
+
 pub type Kind = read | like
 
 type Title = Text where not it.is_empty(), "can't be empty"
@@ -10,11 +13,8 @@ pub data Event { kind: Kind, title: Title }
 
 Event is Json
 
-// Consecutive lines of input, which are all in one slice.
-pub data Batch { slice: Size, first_line: Size, content: Content }
-
-// `lines` has a line feed between each two lines. `too_long` stands for one line.
-pub type Content = lines(List<u8>) | too_long
+// Consecutive lines of input, which are all in one slice, with a line feed between each two.
+pub data Batch { slice: Size, first_line: Size, bytes: List<u8> }
 
 pub data Rejection { line: Size, reason: Text }
 
@@ -44,21 +44,17 @@ pub fn Tally.add_batch(edit self, batch: Batch) {
   require batch.slice == @slice
   claim @slice == old @slice
 
-  match batch.content {
-    :lines(bytes) => {
-      var line_number = batch.first_line
-      for line in bytes.split('\n') {
-        @add_line(line_number, line)
-        line_number += 1
-      }
-    }
-    :too_long => @reject(batch.first_line, "the line is too long")
+  var line_number = batch.first_line
+  for line in batch.bytes.split('\n') {
+    @add_line(line_number, line)
+    line_number += 1
   }
 }
 
 fn Tally.add_line(edit self, line_number: Size, line: [u8]) {
   claim @lines == old @lines + 1
 
+  if line.size > max_line_bytes { return @reject(line_number, "the line is too long") }
   if line.trim().is_empty() {
     @lines += 1
     return

@@ -1,6 +1,6 @@
 fn tally_of(lines: [Str]) -> Tally {
   var tally = Tally.new(0, 9)
-  tally.add_batch(Batch { slice: 0, first_line: 11, content: :lines(lines.join("\n").bytes) })
+  tally.add_batch(Batch { slice: 0, first_line: 11, bytes: lines.join("\n").bytes })
   tally
 }
 
@@ -34,14 +34,14 @@ test "a line that isn't an event is rejected, and the next is still counted" {
 }
 
 test "a line that's too long is rejected" {
-  var tally = Tally.new(0, 9)
-  tally.add_batch(Batch { slice: 0, first_line: 5, content: :too_long })
-  expect tally.lines == 1
-  expect tally.first_rejection == Rejection { line: 5, reason: "the line is too long" }
+  event = `{"kind":"read","title":"a"}`
+  tally = tally_of([event.pad_end(65_536), event.pad_end(65_537)])
+  expect tally.lines == 2 and tally.reads.slots["a"].count == 1
+  expect tally.first_rejection == Rejection { line: 12, reason: "the line is too long" }
 }
 
 test "every line is accounted for, whatever its bytes" (bytes: List<u8>) {
   var tally = Tally.new(0, 1)
-  tally.add_batch(Batch { slice: 0, first_line: 1, content: :lines(bytes) })
+  tally.add_batch(Batch { slice: 0, first_line: 1, bytes })
   expect tally.lines == bytes.count(byte => byte == '\n') + 1
 }

@@ -4,7 +4,7 @@ import ./counts { Counts }
 import ./summary { occurrences }
 import ./tally { Kind, Tally }
 
-pub type Length = Size where it >= 1
+pub type Length = Int where 1 <= it
 
 // The slices from `start` up to `end`, which isn't included.
 pub data Span { start: Int, end: Int }

@@ -14,7 +14,7 @@ import ./ledger { Books, Ledger, progress }
 import ./outbox { Newest, Outbox }
 import ./schedule { Schedule, SliceDuration }
 import ./summary { Capacity }
-import ./tally { Batch, Content, Tally }
+import ./tally { Batch, Tally }
 import ./window { Length }
 
 // A program can have 256 threads, and the other stages take three.
@@ -31,8 +31,8 @@ pub data Settings {
   rules: Rules,
 }
 
-// A piece of the input, whose lines are numbered from 1.
-pub data Lines { first: Size, count: Size, content: Content }
+// A piece of the input, with a line feed between each two lines. Lines are numbered from 1.
+pub data Lines { first: Size, count: Size, bytes: List<u8> }
 
 locked port Batches = queue.Queue<Batch> { handle }
 
@@ -40,7 +40,8 @@ fn batches(take request: queue.Request<Batch>) -> queue.Response<Batch> { Batche
 
 // Counts all that `read` gets from the source that `open` makes, and publishes a chart for each
 // slice and a last one at the end. Returns the number of lines that were rejected. `count` is how a
-// counter adds a batch to its tally, which a test can slow down.
+// counter adds a batch to its tally, which a test can slow down. `read` has to return none once
+// its task is canceled.
 pub fn run<S: Owned, E: Copy>(
   settings: Settings,
   open: concurrent fn() -> S fails E,
@@ -70,7 +71,7 @@ fn run_reader<S: Owned, E>(
 ) {
   {
     var source = open()
-    while not tasks.is_canceled() and read(edit source) is some(lines) { dispatch(schedule, lines) }
+    while read(edit source) is some(lines) { dispatch(schedule, lines) }
   } catch e {
     end_input(schedule)
     fail e
@@ -82,7 +83,7 @@ fn run_reader<S: Owned, E>(
 // Waits while the queue is full, so a flood slows the sender down and loses nothing.
 fn dispatch(schedule: Schedule, take lines: Lines) {
   slice = Ledger.admit(schedule.slice_at(Clock.monotonic()), lines.count)
-  batch = Batch { slice, first_line: lines.first, content: lines.content }
+  batch = Batch { slice, first_line: lines.first, bytes: lines.bytes }
 
   // The ledger now expects these lines, so a cancel mustn't drop them.
   was_queued = tasks.uncanceled(forever, () => queue.put(batches, batch))

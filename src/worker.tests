@@ -21,12 +21,12 @@ fn Shelf.all(self) -> List<(Duration, Chart)> { @charts }
 
 fn reads_of(titles: Str) -> Lines {
   lines = titles.words().map(title => json.encode(Event { kind: :read, title }))
-  Lines { first: 1, count: lines.size, content: :lines(lines.join("\n").bytes) }
+  Lines { first: 1, count: lines.size, bytes: lines.join("\n").bytes }
 }
 
 // A counter stalls on a batch that has a title such as "slow15", for that many seconds.
 fn count_with_stalls(edit tally: Tally, batch: Batch) {
-  if batch.content is :lines(bytes) and bytes.cut_bytes("slow").1 is some(rest) {
+  if batch.bytes.cut_bytes("slow").1 is some(rest) {
     _ = tasks.sleep(1s * (rest.cut('"').0.to_int() else panic("a stall has a length")))
   }
 
