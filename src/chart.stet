@@ -17,15 +17,19 @@ Board is Json { writes_null = true }
 pub data Chart {
   slice: Int,
   period: Period,
+  is_final: Bool,
   is_partial: Bool,
   pending: Size,
   reads: Board,
   likes: Board,
 }
 
-Chart is Json { is_partial as "partial" }
+Chart is Json {
+  is_final as "final"
+  is_partial as "partial"
+}
 
-pub fn Chart.of(window: Window, rules: Rules, period: Period) -> Chart {
+pub fn Chart.of(window: Window, rules: Rules, period: Period, is_final: Bool = false) -> Chart {
   claim is_true_of(result.reads.top, window, :read) and is_true_of(result.likes.top, window, :like)
   claim result.reads.top.has_honest_leads() and result.likes.top.has_honest_leads()
   claim has_true_risers(result.reads, window, rules, :read)
@@ -39,6 +43,7 @@ pub fn Chart.of(window: Window, rules: Rules, period: Period) -> Chart {
   Chart {
     slice: window.open - 1,
     period,
+    is_final,
     is_partial: pending > 0,
     pending,
     reads: board(window, rules, :read),

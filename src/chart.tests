@@ -13,7 +13,7 @@ test "a chart's JSON" {
   window.close(0)
   expect json.encode(chart_of(window))
     == `{"slice":0,"period":{"from":"1970-01-01T00:00:00.000Z","to":"1970-01-01T00:00:10.000Z"},`
-      + `"partial":false,"pending":0,"reads":{"events":4,"top":{"places":[`
+      + `"final":false,"partial":false,"pending":0,"reads":{"events":4,"top":{"places":[`
       + `{"title":"달빛","low":2,"high":2,"lead":"certain"},`
       + `{"title":"검","low":1,"high":1,"lead":"too_close"}],"others_at_most":1},"rising":null},`
       + `"likes":{"events":1,"top":{"places":[`

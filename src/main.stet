@@ -4,6 +4,7 @@
 import cli
 import io
 import json
+import sockets
 import ./chart { Chart, Rules }
 import ./input { Input }
 import ./schedule { SliceDuration }
@@ -11,6 +12,8 @@ import ./summary { Capacity }
 import ./tally { Tally }
 import ./window { Length }
 import ./worker { CounterCount, Settings }
+
+const time_to_stop = 30s
 
 type Places = Int where 1 <= it
 type Grace = Duration where it >= 0s, "can't be negative"
@@ -68,5 +71,10 @@ fn run(options: Options) -> u8 {
 
 fn main() -> u8 {
   options = cli.read<Options>("trending") catch e { return cli.report(e) }
-  run(options)
+
+  // A signal ends the input, and the other stages then finish their work.
+  (exit_code, received) =
+    sockets.until_signal([:int, :term, :hup], time_to_stop, () => run(options))
+  if received is some(signal) { Signals.exit_with_signal(signal) }
+  exit_code
 }

@@ -64,6 +64,20 @@ test "bad lines are reported, and the rest are still counted" with scenarios {
   })
 }
 
+test "a signal gets a final chart of every whole line so far" with scenarios {
+  with_tool(() => {
+    process = start_command("")
+    process.type_text(reads_of("a"))
+    _ = tasks.sleep(15s)
+    process.type_text(reads_of("a b") + `{"kind":"re`)
+    _ = tasks.sleep(1s)
+    process.signal(:term)
+    expect process.wait_for_exit(1s) == 143 and process.stderr() == ""
+    expect charts_in(process.stdout()).map(chart => (chart.reads.events, chart.is_final))
+      == [(1, false), (3, true)]
+  })
+}
+
 test "the worker stops if nobody is left to read its charts" with scenarios {
   with_tool(() => {
     process = start_command("")

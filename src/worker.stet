@@ -138,11 +138,11 @@ fn run_chart_maker(settings: Settings, schedule: Schedule) {
     _ = progress.wait_until(time_until(deadline), () => Ledger.is_complete())
 
     // This is asked before the snapshot, so that the last chart can't miss a tally.
-    is_last = Ledger.is_finished_by(slice)
+    is_final = Ledger.is_finished_by(slice)
     window = Ledger.snapshot()
     period = schedule.period(window.span(), Clock.monotonic())
-    Outbox.offer(Chart.of(window, settings.rules, period))
-    if is_last { return Outbox.close() }
+    Outbox.offer(Chart.of(window, settings.rules, period, is_final))
+    if is_final { return Outbox.close() }
     slice += 1
   }
 }
