@@ -3,10 +3,11 @@
 // Reads events from standard input as they happen, and publishes a chart after each time slice.
 import cli
 import io
-import json
 import sockets
-import ./chart { Chart, Rules }
+import system
+import ./chart { Rules }
 import ./input { Input }
+import ./publisher { NotPublished }
 import ./schedule { SliceDuration }
 import ./summary { Capacity }
 import ./tally { Tally }
@@ -22,17 +23,18 @@ type Grace = Duration where it >= 0s, "can't be negative"
 // charts. Each event and each chart is a line of JSON.
 data Options {
   counters: CounterCount = 4,  // how many counters work in parallel
-  capacity: Capacity = 1000,   // how many titles a counter tracks, for each kind of event
+  capacity: Capacity = 1000,  // how many titles a counter tracks, for each kind of event
   slice: SliceDuration = 10s,  // the length of a time slice
-  window: Length = 60,         // how many slices a chart covers
-  rise: Length?,               // how many slices risers are measured over (a tenth of the window)
-  grace: Grace?,               // how long a chart waits for late counters (a fifth of a slice)
-  top: Places = 10,            // how many places to list
+  window: Length = 60,  // how many slices a chart covers
+  rise: Length?,  // how many slices risers are measured over (a tenth of the window)
+  grace: Grace?,  // how long a chart waits for late counters (a fifth of a slice)
+  top: Places = 10,  // how many places to list
+  publish: cli.Setting?,  // run this with each chart as its input, instead of printing the chart
 }
   where rise is none or (rise else 0) <= window / 2, "--rise can't be more than half of --window",
     grace is none or (grace else 0s) < slice, "--grace has to be shorter than --slice"
 
-Options is cli.Cli
+Options is cli.Cli { publish as "--publish PROGRAM" }
 
 fn Options.settings(self) -> Settings {
   Settings {
@@ -45,11 +47,7 @@ fn Options.settings(self) -> Settings {
   }
 }
 
-type Failure = read_failed(io.Error) | write_failed(io.Error)
-
-fn print(chart: Chart) {
-  io.write_stdout(json.encode(chart) + "\n") catch e { fail Failure.write_failed(e) }
-}
+type Failure = read_failed(io.Error) | not_published(NotPublished)
 
 fn run(options: Options) -> u8 {
   rejected = worker.run(
@@ -57,11 +55,14 @@ fn run(options: Options) -> u8 {
     () => Input.open(),
     input => input.next() catch e { fail Failure.read_failed(e) },
     Tally.add_batch,
-    print,
+    chart => publisher.publish(chart, options.publish?.setting()) catch e {
+      fail Failure.not_published(e)
+    },
   ) catch failure {
     return match failure {
       :read_failed(e) => io.report(2, "trending: can't read events: {e}")
-      :write_failed(e) => io.report(3, "trending: can't publish a chart: {e}")
+      :not_published(e) =>
+        io.report(3, "trending: can't publish a chart: {system.unquoted_line(e.reason)}")
     }
   }
 

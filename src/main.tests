@@ -1,6 +1,9 @@
 // These tests run the real main on a simulated machine.
+import exec { Script }
+import json
 import tasks
 import server/scenarios { CommandResult, HostProcess, run_command, start_command }
+import ./chart { Chart }
 import ./ranking { Place }
 
 fn with_tool(scene: fn()) { scenarios.run(main, autostart: false, scene) }
@@ -83,6 +86,33 @@ test "the worker stops if nobody is left to read its charts" with scenarios {
     process = start_command("")
     process.close_output()
     expect process.wait_for_exit(11s) == 3
+  })
+}
+
+test "a publishing program that's slow is run one at a time, and skips charts" with scenarios {
+  with_tool(() => {
+    Exec.register("upload", Script { steps: [:read_to_end, :sleep(33s)] })
+    process = start_command("--publish upload")
+    _ = tasks.sleep(65s)
+    expect Exec.calls.size == 2
+    process.close_input()
+    expect process.wait_for_exit(1m) == 0 and Exec.calls.size == 3
+  })
+}
+
+test "a publishing program that fails stops nothing, but losing the final chart is an error"
+    with scenarios {
+  with_tool(() => {
+    Exec.register("upload", Script { steps: [:read_to_end], code: 7 })
+    process = start_command("--publish upload")
+    _ = tasks.sleep(25s)
+    process.close_input()
+    expect process.wait_for_exit(1s) == 3
+    expect process.stderr().lines() == [
+      "trending: can't publish chart 0: upload exited with 7",
+      "trending: can't publish chart 1: upload exited with 7",
+      "trending: can't publish a chart: upload exited with 7",
+    ]
   })
 }
 

@@ -29,5 +29,11 @@ expect_text err 'line 1:'
 expect_exit 2 "$PROGRAM" < .
 expect_text err "can't read events"
 
+expect_exit 0 "$PROGRAM" --publish cat < events
+expect_text out '"final":true'
+
+expect_exit 3 "$PROGRAM" --publish ./missing < events
+expect_text err "can't publish"
+
 expect_exit 0 "$PROGRAM" --help
 expect_text out usage
