@@ -1,6 +1,7 @@
 import json
 import sim
-import ./tally { Event }
+import ./ranking { Ranking }
+import ./tally { Event, Kind }
 
 const usual = Settings {
   counters: 3,
@@ -98,4 +99,113 @@ test "the last chart waits for a late counter, while partial ones go on" {
 test "a slow publisher skips to the newest chart, and the counting doesn't wait for it" {
   expect play([(1s, "a"), (11s, "b"), (21s, "c"), (31s, "d")], 41s, time_to_publish: 25s)
     == ["10s #0: a 1-1", "35s #2: a 1-1, b 1-1, c 1-1", "60s #4: c 1-1, d 1-1"]
+}
+
+// The rest of this file compares whole runs with exact counts, taken from a log of what was sent.
+type Episode = a | b | c | d | e | f | g
+type Pause = Int where 0 <= it <= 12
+type Stall = Int where 0 <= it <= 35
+data Burst { pause: Pause, reads: [Episode; 7], likes: [Episode; 2], stall: Stall? }
+
+shared port Sent = SentLog { add, all }
+
+type SentLog { events: List<(Int, Event)> = [] }
+
+fn SentLog.add(edit self, slice: Int, take event: Event) { @events.push((slice, event)) }
+
+fn SentLog.all(self) -> List<(Int, Event)> { @events }
+
+// Sends halfway through a second, so that a task's small delays can't change the slice.
+fn send(burst: Burst, started: MonotonicTime) -> Lines {
+  second = ((Clock.monotonic() - started).ms() + 400) / 1000 + burst.pause
+  _ = tasks.sleep(time_until(started + 1s * second + 500ms))
+  var events = burst.reads.map(episode => Event { kind: :read, title: episode.name })
+  for episode in burst.likes { events.push(Event { kind: :like, title: episode.name }) }
+  if burst.stall is some(seconds) { events.push(Event { kind: :like, title: "slow{seconds}" }) }
+  for event in events { Sent.add(second / 10, event) }
+  Lines {
+    first: 1,
+    count: events.size,
+    bytes: events.map(event => json.encode(event)).join("\n").bytes,
+  }
+}
+
+fn sent_in(first: Int, last: Int) -> List<Event> {
+  Sent.all().filter_map(((slice, event)) => if first <= slice <= last { event } else { none })
+}
+
+fn check_ranking(ranking: Ranking, truth: fn(Str) -> Int) {
+  var below = Set<Text>()
+  for (_, event) in Sent.all() { below.add(event.title) }
+  for place in ranking.places {
+    expect below.has(place.title)
+    below.swap_remove(place.title)
+    expect place.low <= truth(place.title) <= place.high
+    if place.lead is :certain { expect below.all(title => truth(title) < truth(place.title)) }
+  }
+
+  expect below.all(title => truth(title) <= ranking.others_at_most)
+}
+
+fn check_chart(chart: Chart) {
+  in_window = sent_in(chart.slice - 2, chart.slice)
+  newest = sent_in(chart.slice, chart.slice)
+  before = sent_in(chart.slice - 1, chart.slice - 1)
+  expect chart.reads.events + chart.likes.events + chart.pending == in_window.size
+  expect chart.is_partial == (chart.reads.events + chart.likes.events < in_window.size)
+  for (kind, board) in [(Kind.read, chart.reads), (Kind.like, chart.likes)] {
+    check_ranking(board.top, title => times(in_window, kind, title))
+    expect (board.rising is none) == (chart.slice == 0)
+    if board.rising is some(rising) {
+      check_ranking(rising, title => times(newest, kind, title) - times(before, kind, title))
+    }
+  }
+}
+
+fn times(events: [Event], kind: Kind, title: Str) -> Int {
+  events.count(event => event.kind == kind and event.title == title)
+}
+
+fn check_run(bursts: [Burst], time_to_publish: Duration) {
+  started = Clock.monotonic()
+  with Published = Shelf {}, Sent = SentLog {} {
+    _ = run(
+      usual,
+      () => 0,
+      step => {
+        step += 1
+        send(try bursts.get(step - 1), started)
+      },
+      count_with_stalls,
+      chart => {
+        Published.add(Clock.monotonic() - started, chart)
+        _ = tasks.sleep(time_to_publish)
+      },
+    )
+
+    charts = Published.all().map(((_, chart)) => chart)
+    for at, chart in charts {
+      check_chart(chart)
+      expect at == 0 or chart.slice > charts[at - 1].slice
+      expect chart.is_final == (at == charts.size - 1)
+    }
+
+    expect charts.last() is some(last)
+      and not last.is_partial
+      and Sent.all().all(((slice, _)) => slice <= last.slice)
+  }
+}
+
+test "every chart agrees with exact counts" (bursts: [Burst; 14], seconds_to_publish: Stall) {
+  set_time_limit(120s)
+  sim.set_max_delay(0ms)
+  check_run(bursts, 1s * seconds_to_publish)
+}
+
+test "every chart agrees with exact counts, in whatever order the threads run" {
+  set_time_limit(120s)
+  burst = Burst { pause: 0, reads: [:a, :b, :c, :a, :d, :e, :f], likes: [:a, :g], stall: none }
+  late = Burst { ..burst, stall: 14 }
+  later = Burst { ..burst, pause: 10 }
+  simulate(only: [], () => check_run([burst, late, burst, burst, later, late, burst, later], 12s))
 }
