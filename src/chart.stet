@@ -1,11 +1,11 @@
 // What the worker publishes about the window, each time that a slice closes.
 import json { Json }
-import ./ranking { Ranking }
+import ./ranking { MaxPlaces, Ranking }
 import ./tally { Kind }
 import ./window { Length, Span, Window, true_count }
 
 // Risers compare the newest `rise_slices` with as many slices before them.
-pub data Rules { max_places: Size, rise_slices: Length }
+pub data Rules { max_places: MaxPlaces, rise_slices: Length }
 
 pub data Period { from: Moment, to: Moment }
 

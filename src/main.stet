@@ -8,6 +8,7 @@ import system
 import ./chart { Rules }
 import ./input { Input }
 import ./publisher { NotPublished }
+import ./ranking { MaxPlaces }
 import ./schedule { SliceDuration }
 import ./summary { Capacity }
 import ./tally { Tally }
@@ -16,7 +17,6 @@ import ./worker { CounterCount, Settings }
 
 const time_to_stop = 30s
 
-type Places = Int where 1 <= it
 type Grace = Duration where it >= 0s, "can't be negative"
 
 // Turns reads and likes on standard input, such as {"kind":"read","title":"..."}, into rolling
@@ -28,7 +28,7 @@ data Options {
   window: Length = 60,  // how many slices a chart covers
   rise: Length?,  // how many slices risers are measured over (a tenth of the window)
   grace: Grace?,  // how long a chart waits for late counters (a fifth of a slice)
-  top: Places = 10,  // how many places to list
+  top: MaxPlaces = 10,  // how many places to list
   publish: cli.Setting?,  // run this with each chart as its input, instead of printing the chart
 }
   where rise is none or (rise else 0) <= window / 2, "--rise can't be more than half of --window",

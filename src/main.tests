@@ -116,6 +116,15 @@ test "a publishing program that fails stops nothing, but losing the final chart 
   })
 }
 
+test "the largest options work" with scenarios {
+  most = Int.max_value()
+  with_tool(() => {
+    arguments = "--top {most} --capacity {most} --window {most} --rise {most / 2} --slice 99999999h"
+    ran = run_command(arguments, input: reads_of("a b"))
+    expect ran.exit_code == 0 and charts_in(ran.stdout)[0].reads.top.places.size == 2
+  })
+}
+
 test "a wrong option is refused" with scenarios {
   (arguments, message) = each(
     ("--counters 0", "--counters"),

@@ -2,6 +2,8 @@
 import ./counts { Counts, Range }
 import ./summary { occurrences }
 
+pub type MaxPlaces = Int where 1 <= it
+
 // A lead is certain if it's over every title below, whether or not that title is listed.
 pub type Lead = certain | too_close
 
@@ -37,7 +39,7 @@ pub spec fn Ranking.covers(self, counts: Counts) -> Bool {
 }
 
 // Ranks the titles with the most events.
-pub fn top(counts: Counts, max_places: Size) -> Ranking {
+pub fn top(counts: Counts, max_places: MaxPlaces) -> Ranking {
   claim result.covers(counts) and result.has_honest_leads()
 
   // A title that's called certainly ahead truly has more events than any title not placed above it,
@@ -68,7 +70,7 @@ pub spec fn is_gain_covered(
 }
 
 // Ranks the titles that certainly gained events from one period to the next, by that gain.
-pub fn rising(before: Counts, after: Counts, max_places: Size) -> Ranking {
+pub fn rising(before: Counts, after: Counts, max_places: MaxPlaces) -> Ranking {
   claim result.has_honest_leads()
   claim every place in result.places {
     place.low > 0 and is_gain_covered(before, after, place.title, place.low, place.high)
@@ -101,7 +103,7 @@ fn gain_ranges(before: Counts, after: Counts) -> Map<Text, Range> {
 
 // Lists the titles that are certainly above 0, by their low ends, since those are what's known to
 // have happened. No title that's missing from `ranges` may be above `untracked_high`.
-fn rank(ranges: Map<Text, Range>, untracked_high: Int, max_places: Size) -> Ranking {
+fn rank(ranges: Map<Text, Range>, untracked_high: Int, max_places: MaxPlaces) -> Ranking {
   claim result.has_honest_leads()
   claim every place in result.places {
     ranges.get(place.title) == Range { low: place.low, high: place.high } and place.low > 0
