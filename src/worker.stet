@@ -1,4 +1,4 @@
-// Runs the stages of the worker, each on a thread of its own:
+// Runs the stages of the worker side by side, on threads of their own:
 //
 //   reader -> queue of batches -> counters -> ledger -> chart maker -> outbox -> publisher
 //
@@ -50,14 +50,20 @@ pub fn run<S: Owned, E: Copy>(
   publish: concurrent fn(Chart) fails E,
 ) -> Size {
   schedule = Schedule { started: Clock.monotonic(), started_on: Clock.now(), slice: settings.slice }
+
+  // Counters share threads once there's one for each core, since more would fight over the queue.
+  threads = min(settings.counters, cores.count())
   with Batches = queue.Queue<Batch>.new(2 * settings.counters),
       Ledger = Books.new(settings.length),
       Outbox = Newest.new() {
-    cores.each(3 + settings.counters, stage => match stage {
+    cores.each(3 + threads, stage => match stage {
       0 => run_reader(schedule, open, read)
       1 => tasks.uncanceled(forever, () => run_chart_maker(settings, schedule))
       2 => tasks.uncanceled(forever, () => outbox.deliver(publish))
-      else => tasks.uncanceled(forever, () => run_counter(settings.capacity, schedule, count))
+      else => tasks.uncanceled(forever, () => {
+        share = (settings.counters - (stage - 3)).ceil_div(threads)
+        tasks.each_index(share, _ => run_counter(settings.capacity, schedule, count))
+      })
     })
 
     Ledger.rejected_lines()
@@ -101,6 +107,7 @@ fn run_counter(capacity: Capacity, schedule: Schedule, count: fn(edit Tally, Bat
     var tally = Tally.new(first.slice, capacity)
     while next is :ok(batch) and batch.slice == tally.slice {
       count(edit tally, batch)
+      _ = tasks.yield_now()  // Another counter on this thread may have a tally to hand in.
       next = pop_before(schedule.end_of(tally.slice))
     }
 
