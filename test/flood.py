@@ -1,0 +1,82 @@
+#!/usr/bin/env python3
+# Floods the built program, $PROGRAM, through real pipes and threads, and compares its charts with
+# exact counts.
+import collections
+import json
+import os
+import random
+import signal
+import subprocess
+import time
+
+PROGRAM = os.environ["PROGRAM"]
+REPEATS = 10
+
+# A few episodes get most of the events, and there's a long tail.
+random.seed(1)
+titles = [f"웹툰 {n} 12화" for n in range(50_000)]
+chosen = random.choices(titles, [1 / (n + 1) for n in range(len(titles))], k=200_000)
+events = [("like" if random.random() < 0.1 else "read", title) for title in chosen]
+flood = "".join(
+    json.dumps({"kind": kind, "title": title}, ensure_ascii=False) + "\n" for kind, title in events
+).encode()
+
+
+def start(options):
+    # The window is so long that nothing expires, and the final chart has every event.
+    command = [PROGRAM, "--window", "1000000", *options.split()]
+    return subprocess.Popen(command, stdin=subprocess.PIPE, stdout=subprocess.PIPE)
+
+
+def check_final(chart, capacity):
+    assert chart["final"] and not chart["partial"]
+    for kind in ["read", "like"]:
+        board = chart[kind + "s"]
+        below = collections.Counter([title for each, title in events if each == kind] * REPEATS)
+        assert board["events"] == sum(below.values())
+        assert board["top"]["places"][0]["title"] == titles[0]
+        assert board["top"]["places"][0]["lead"] == "certain"
+        for place in board["top"]["places"]:
+            truth = below.pop(place["title"])
+            assert place["low"] <= truth <= place["high"], (place, truth)
+            assert place["high"] - place["low"] <= board["events"] / capacity, place
+            assert place["lead"] == "too_close" or truth > max(below.values()), place
+        assert max(below.values()) <= board["top"]["others_at_most"]
+
+
+def test_ranges_hold_with_few_slots():
+    for counters in [1, 4, 253]:
+        worker = start(f"--counters {counters} --capacity 100 --top 50 --slice 100ms --grace 0s")
+        output, _ = worker.communicate(flood * REPEATS, timeout=120)
+        assert worker.returncode == 0
+        check_final(json.loads(output.splitlines()[-1]), 100)
+
+
+def test_unread_charts_stop_nothing():
+    # A chart with this many places is too large for the pipe, so printing it blocks.
+    worker = start("--capacity 2000 --top 2000 --slice 50ms")
+    for _ in range(REPEATS):
+        worker.stdin.write(flood)
+        time.sleep(0.2)
+    output, _ = worker.communicate(timeout=120)
+    charts = [json.loads(line) for line in output.splitlines()]
+    assert worker.returncode == 0 and len(charts) < charts[-1]["slice"] / 2
+    check_final(charts[-1], 2000)
+
+
+def test_signal_gets_a_final_chart():
+    worker = start("--capacity 100 --slice 100ms")
+    worker.stdin.write(flood * REPEATS)
+    worker.stdin.flush()
+    for line in worker.stdout:
+        chart = json.loads(line)
+        if chart["reads"]["events"] + chart["likes"]["events"] == len(events) * REPEATS:
+            break
+    worker.send_signal(signal.SIGTERM)
+    check_final(json.loads(worker.stdout.readlines()[-1]), 100)
+    assert worker.wait(timeout=120) == -signal.SIGTERM
+
+
+test_ranges_hold_with_few_slots()
+test_unread_charts_stop_nothing()
+test_signal_gets_a_final_chart()
