@@ -17,3 +17,19 @@
 4. A counter never tracks more than its fixed number of titles, and it replaces only a smallest one.
 5. A late counter never holds up a chart, and a chart that lacks its events says that it's partial.
 6. A slow publisher never holds up the counting, and the next chart that it gets is the newest.
+
+## Other rules that a user would notice
+- A title is any text that isn't empty, compared byte for byte. To rank episodes, put the episode in it.
+- An event's other fields are ignored, and a repeated event counts again.
+- A blank line is passed over. Any other line that isn't an event, or is over 64 KiB, is rejected, and
+  the worker carries on. Each counter logs its first such line in a slice, and how many it had.
+- A pending line hasn't been parsed, so it widens the ranges of both reads and likes.
+- A late counter's events join their own slice in later charts, unless that slice has expired.
+- When the counters can't keep up, the worker reads more slowly, and drops nothing.
+- Places go by the low end of the range, then by the high end, and then by title. A tie is too close.
+- Slices are timed from the worker's start. Nothing is saved, so a restart begins an empty window.
+- The final chart waits for the counters. Its newest slice is cut short, so its risers' gains run low.
+- SIGINT, SIGTERM and SIGHUP stop the reading and drop an unfinished line. The worker then has 30 s to
+  publish the final chart, and ends by that signal.
+- A `--publish` program gets no arguments and no time limit. If it fails, that's logged, and it's run
+  again with the next chart.
