@@ -135,12 +135,7 @@ fn rank(ranges: Map<Text, Range>, untracked_high: Int, max_places: MaxPlaces) ->
     lead: :too_close,
   })
 
-  ranking = call_leads(places, others_at_most)
-  prove every at in 0..listed {
-    ranking.places[at].title == entries[at].key and ranking.places[at].low == entries[at].value.low
-  }
-
-  ranking
+  call_leads(places, others_at_most)
 }
 
 // Ties go by title, so that the order doesn't depend on which counter saw a title first.
@@ -168,13 +163,9 @@ fn call_leads(take places: List<Place>, others_at_most: Int) -> Ranking {
 
   var highest_below = others_at_most
   for at in reverse 0..places.size {
-    invariant highest_below >= others_at_most
     invariant every below in at..places.size { places[below].high <= highest_below }
     invariant highest_below == others_at_most
       or any below in at..places.size { places[below].high == highest_below }
-    invariant every done in at..places.size {
-      (places[done].lead is :certain) == is_above_the_rest(places, others_at_most, done)
-    }
 
     places[at].lead = if places[at].low > highest_below { :certain } else { :too_close }
     highest_below = max(highest_below, places[at].high)

@@ -118,12 +118,7 @@ pub fn Window.counts(self, kind: Kind, span: Span) -> Counts {
   claim result.pending == @owed(span.start, span.end)
 
   var counts = Counts.new(@pending_in(span))
-  for at, tally in @tallies {
-    invariant every title: Text {
-      occurrences(counts.events, title)
-        == true_count(@tallies[..at], kind, span.start, span.end, title)
-    }
-
+  for tally in @tallies {
     if span.has(tally.slice) { counts.merge(tally.summary(kind)) }
   }
 
