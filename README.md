@@ -72,7 +72,7 @@ These are about one counter's summary, and about a chart as it's made from the t
 
 ## What's only tested
 - Reading and parsing the input, and writing a chart's JSON.
-- The order of the places, and that the merged ranges are narrow.
+- That a chart lists the highest titles, in order, and that its merged ranges are narrow.
 - All that the threads do together: that each line reaches exactly one counter, that slices close on
   time, that neither a late counter nor a slow publisher holds up the charts, and stopping. Whole runs
   are compared with exact counts, in simulation with stalls and many thread orders, and in
