@@ -89,14 +89,26 @@ test "the worker stops if nobody is left to read its charts" with scenarios {
   })
 }
 
-test "a publishing program that's slow is run one at a time, and skips charts" with scenarios {
+test "a publishing program that's slow is run one at a time, on the newest chart" with scenarios {
   with_tool(() => {
     Exec.register("upload", Script { steps: [:read_to_end, :sleep(33s)] })
     process = start_command("--publish upload")
-    _ = tasks.sleep(65s)
+    _ = tasks.sleep(5s)
+    for _ in 0..6 {
+      process.type_text(reads_of("a"))
+      _ = tasks.sleep(10s)
+    }
+
+    // The runs start at 10 s, 43 s and 76 s, and the input ends at 65 s.
     expect Exec.calls.size == 2
     process.close_input()
-    expect process.wait_for_exit(1m) == 0 and Exec.calls.size == 3
+    expect process.wait_for_exit(1m) == 0 and process.stdout() == ""
+    expect Exec.calls.size == 3 and Exec.calls.all(words => words == ["upload"])
+    for at, expected in [(0, 1, false), (3, 4, false), (6, 6, true)] {
+      given = charts_in(Exec.stdin_of(at))
+      expect given.map(chart => (chart.slice, Int(chart.reads.events), chart.is_final))
+        == [expected]
+    }
   })
 }
 
