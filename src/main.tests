@@ -81,6 +81,27 @@ test "a signal gets a final chart of every whole line so far" with scenarios {
   })
 }
 
+test "after the whole worker has stalled, it skips the charts that are out of date" with scenarios {
+  with_tool(() => {
+    process = start_command("--window 2")
+    process.type_text(reads_of("a"))
+    _ = tasks.sleep(15s)
+    process.signal(:stop)
+    process.type_text(reads_of("b b"))
+    _ = tasks.sleep(40s)
+
+    // The outbox would hide a stale chart in the orders where the publisher runs last.
+    simulate(only: [], () => {
+      process.signal(:cont)
+      _ = tasks.sleep(10s)
+    })
+
+    charts = charts_in(process.stdout())
+    expect charts.map(chart => chart.slice) == [0, 4, 5]
+    expect events_by_chart(process) == [1, 0, 2]
+  })
+}
+
 test "the worker stops if nobody is left to read its charts" with scenarios {
   with_tool(() => {
     process = start_command("")
