@@ -44,7 +44,7 @@ That prints one chart, which is spread over several lines here:
 | `--capacity N` | 1000 | Titles that a counter tracks in a slice, for each kind of event |
 | `--slice TIME` | 10s | The length of a slice |
 | `--window N` | 60 | Slices that a chart covers |
-| `--rise N` | a tenth of the window | Slices that risers are measured over |
+| `--rise N` | a tenth of the window, rounded up | Slices that risers are measured over |
 | `--grace TIME` | a fifth of a slice | How long a chart waits for late counters |
 | `--top N` | 10 | Places in each list |
 | `--publish PROGRAM` | | Runs the program with each chart as its input, instead of printing the chart |

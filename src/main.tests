@@ -149,6 +149,56 @@ test "a publishing program that fails stops nothing, but losing the final chart 
   })
 }
 
+fn settings_for(arguments: Str) -> Settings {
+  words: List<Text> = arguments.words().map(word => copy word)
+  with Env = system.FakeEnv { arguments: words } { cli.read<Options>("trending").settings() }
+}
+
+test "the defaults are those in README.md" {
+  expect settings_for("") == Settings {
+    counters: 4,
+    capacity: 1000,
+    slice: 10s,
+    length: 60,
+    grace: 2s,
+    rules: Rules { max_places: 10, rise_slices: 6 },
+  }
+}
+
+test "--rise is a tenth of the window by default, rounded up" {
+  (window, rise) = each((1, 1), (2, 1), (10, 1), (11, 2), (1000, 100))
+  expect settings_for("--window {window}").rules.rise_slices == rise
+}
+
+test "--grace is a fifth of a slice by default" {
+  (slice, grace) = each(("1ms", 200us), ("1s", 200ms), ("1h", 12m))
+  expect settings_for("--slice {slice}").grace == grace
+}
+
+test "each option sets its own setting" {
+  expect settings_for(
+    "--counters 2 --capacity 3 --slice 5s --window 14 --rise 7 --grace 0s --top 9"
+  )
+    == Settings {
+      counters: 2,
+      capacity: 3,
+      slice: 5s,
+      length: 14,
+      grace: 0s,
+      rules: Rules { max_places: 9, rise_slices: 7 },
+    }
+}
+
+test "a counter tracks only as many titles as --capacity says" with scenarios {
+  with_tool(() => {
+    ran = run_command("--counters 1 --capacity 2", input: reads_of("a a a b c"))
+    expect charts_in(ran.stdout)[0].reads.top.places == [
+      Place { title: "a", low: 3, high: 3, lead: :certain },
+      Place { title: "c", low: 1, high: 2, lead: :too_close },
+    ]
+  })
+}
+
 test "the largest options work" with scenarios {
   most = Int.max_value()
   with_tool(() => {
@@ -168,6 +218,8 @@ test "a wrong option is refused" with scenarios {
     ("--top 0", "--top"),
     ("--window 5 --rise 3", "more than half"),
     ("--slice 1s --grace 1s", "shorter than"),
+    ("--rise 0", "--rise"),
+    ("--grace=-1s", "--grace"),
   )
   with_tool(() => {
     ran = run_command(arguments)
