@@ -21,8 +21,10 @@
 ## Other rules that a user would notice
 - A title is any text that isn't empty, compared byte for byte. To rank episodes, put the episode in it.
 - An event's other fields are ignored, and a repeated event counts again.
-- A blank line is passed over. Any other line that isn't an event, or is over 64 KiB, is rejected, and
-  the worker carries on. Each counter logs its first such line in a slice, and how many it had.
+- An escape for half of a surrogate pair is read as U+FFFD.
+- A line with over 64 KiB before its line feed is rejected, whatever it holds. Otherwise a blank line
+  is passed over, and any other that isn't an event is rejected. The worker carries on. Each counter
+  logs its first rejected line in a slice, and how many it had.
 - A pending line hasn't been parsed, so it widens the ranges of both reads and likes.
 - A late counter's events join their own slice in later charts, unless that slice has expired.
 - When the counters can't keep up, the worker reads more slowly, and drops nothing.

@@ -28,8 +28,42 @@ pub type Tally {
   pub readonly rejected: Size = 0,
   pub readonly first_rejection: Rejection? = none,
 }
+  // No line is counted twice, as two events or as an event and a rejection.
+  claim @reads.events.size + @likes.events.size + @rejected <= @lines
+  claim (@first_rejection is none) == (@rejected == 0)
+  claim @reads.capacity == @likes.capacity
+  claim every method {
+    @slice == old @slice and @reads.capacity == old @reads.capacity
+  }
+
+// The claims have their own copy of the limit, so that a slip in the code's is noticed.
+pub spec fn is_too_long(line: [u8]) -> Bool { line.size > 65_536 }
+
+spec fn is_blank(line: [u8]) -> Bool { not is_too_long(line) and line.trim().is_empty() }
+
+spec fn event_in(line: [u8]) -> Event? {
+  if is_too_long(line) or is_blank(line) { none } else { decoded(line) }
+}
+
+// Claims take the JSON library's word for what a line says.
+fn decoded(line: [u8]) -> Event? {
+  json.decode<Event>(line) catch _ { return none }
+}
+
+spec fn is_bad(line: [u8]) -> Bool { not is_blank(line) and event_in(line) is none }
+
+// The title of each event of this kind in the lines, in order.
+spec fn titles_in(lines: [[u8]], kind: Kind) -> [Text] {
+  lines.flat_map(line => title_in(line, kind))
+}
+
+spec fn title_in(line: [u8], kind: Kind) -> [Text] {
+  if event_in(line) is some(event) and event.kind == kind { [event.title] } else { [] }
+}
 
 pub fn Tally.new(slice: Size, capacity: Capacity) -> Tally {
+  claim result.slice == slice and result.lines == 0 and result.reads.capacity == capacity
+
   Tally { slice, reads: Summary.new(capacity), likes: Summary.new(capacity) }
 }
 
@@ -42,10 +76,28 @@ pub fn Tally.summary(self, kind: Kind) -> read Summary {
 
 pub fn Tally.add_batch(edit self, batch: Batch) {
   require batch.slice == @slice
-  claim @slice == old @slice
+  spec lines = batch.bytes.parts('\n')
+
+  // Each line is accounted for once: as its own event, as a rejection, or as a blank line.
+  claim @lines == old @lines + lines.size
+  claim @reads.events == old @reads.events + titles_in(lines, :read)
+  claim @likes.events == old @likes.events + titles_in(lines, :like)
+  claim @rejected == old @rejected + lines.count(line => is_bad(line))
+
+  // The rejection that's kept is the first, with its own line's number.
+  claim if old @rejected == 0 and lines.find_where(line => is_bad(line)) is some(at) {
+    @first_rejection is some(first) and first.line == batch.first_line + at
+  } else {
+    @first_rejection == old @first_rejection
+  }
 
   var line_number = batch.first_line
   for line in batch.bytes.split('\n') {
+    invariant @reads.events + titles_in(_rest.remaining(), :read)
+      == old @reads.events + titles_in(lines, :read)
+    invariant @likes.events + titles_in(_rest.remaining(), :like)
+      == old @likes.events + titles_in(lines, :like)
+
     @add_line(line_number, line)
     line_number += 1
   }
@@ -53,6 +105,14 @@ pub fn Tally.add_batch(edit self, batch: Batch) {
 
 fn Tally.add_line(edit self, line_number: Size, line: [u8]) {
   claim @lines == old @lines + 1
+  claim @reads.events == old @reads.events + title_in(line, :read)
+  claim @likes.events == old @likes.events + title_in(line, :like)
+  claim @rejected == old @rejected + if is_bad(line) { 1 } else { 0 }
+  claim if old @rejected == 0 and is_bad(line) {
+    @first_rejection is some(first) and first.line == line_number
+  } else {
+    @first_rejection == old @first_rejection
+  }
 
   if line.size > max_line_bytes { return @reject(line_number, "the line is too long") }
   if line.trim().is_empty() {
@@ -70,6 +130,9 @@ pub fn Tally.add_event(edit self, event: Event) {
     @summary(kind).events
       == (old self).summary(kind).events + if kind == event.kind { [event.title] } else { [] }
   }
+
+  claim @lines == old @lines + 1
+  claim @rejected == old @rejected and @first_rejection == old @first_rejection
 
   match event.kind {
     :read => @reads.add(event.title)

@@ -27,6 +27,8 @@ test "a line that isn't an event is rejected, and the next is still counted" {
     `{"kind":"read","title":""}`,
     `{"kind":"read","title":7}`,
     `{"kind":"read","title":"a"`,
+    `{"kind":"read","title":"a","title":"c"}`,
+    `{"kind":"read","title":"a"}{"kind":"read","title":"a"}`,
   )
   tally = tally_of(["", bad, bad, `{"kind":"read","title":"b"}`])
   expect tally.lines == 4 and tally.rejected == 2 and tally.first_rejection?.line == 12
@@ -38,6 +40,17 @@ test "a line that's too long is rejected" {
   tally = tally_of([event.pad_end(65_536), event.pad_end(65_537)])
   expect tally.lines == 2 and tally.reads.slots["a"].count == 1
   expect tally.first_rejection == Rejection { line: 12, reason: "the line is too long" }
+}
+
+test "a line that's too long is rejected even if it's blank" {
+  expect tally_of([" ".repeat(65_536)]).rejected == 0
+  expect tally_of([" ".repeat(65_537)]).rejected == 1
+}
+
+test "titles are compared byte for byte, once their escapes are read" {
+  titles = ["a", "A", "a ", "달", `\u1103\u1161\u11af`, `\ud83d`, `\ufffd`]
+  tally = tally_of([titles.map(title => `{"kind":"read","title":"` + title + `"}`).join("\n")])
+  expect tally.reads.slots.values().map(slot => slot.count) == [1, 1, 1, 1, 1, 2]
 }
 
 test "every line is accounted for, whatever its bytes" (bytes: List<u8>) {
