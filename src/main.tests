@@ -67,6 +67,25 @@ test "bad lines are reported, and the rest are still counted" with scenarios {
   })
 }
 
+test "a line at the limit is judged the same if its line feed comes in a later read"
+    with scenarios {
+  with_tool(() => {
+    process = start_command("--counters 1")
+    for size in [65_536, 65_537] {
+      process.type_text(`{"kind":"read","title":"a"}`.pad_end(size))
+      _ = tasks.sleep(1s)
+      process.type_text("\n")
+    }
+
+    process.close_input()
+    expect process.wait_for_exit(1s) == 1 and events_by_chart(process) == [1]
+    expect process.stderr().lines() == [
+      "trending: line 2: the line is too long (1 rejected by this counter)",
+      "trending: lines rejected in all: 1",
+    ]
+  })
+}
+
 test "a signal gets a final chart of every whole line so far" with scenarios {
   with_tool(() => {
     process = start_command("")

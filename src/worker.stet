@@ -11,6 +11,7 @@ import system
 import tasks
 import ./chart { Chart, Rules }
 import ./ledger { Books, Ledger, progress }
+import ./lines { Lines }
 import ./outbox { Newest, Outbox }
 import ./schedule { Schedule, SliceDuration }
 import ./summary { Capacity }
@@ -30,9 +31,6 @@ pub data Settings {
   grace: Duration,
   rules: Rules,
 }
-
-// A piece of the input, with a line feed between each two lines. Lines are numbered from 1.
-pub data Lines { first: Size, count: Size, bytes: List<u8> }
 
 locked port Batches = queue.Queue<Batch> { handle }
 

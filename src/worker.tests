@@ -22,7 +22,7 @@ fn Shelf.all(self) -> List<(Duration, Chart)> { @charts }
 
 fn reads_of(titles: Str) -> Lines {
   lines = titles.words().map(title => json.encode(Event { kind: :read, title }))
-  Lines { first: 1, count: lines.size, bytes: lines.join("\n").bytes }
+  Lines.new(1, lines.join("\n").bytes)
 }
 
 // A counter stalls on a batch that has a title such as "slow15", for that many seconds.
@@ -123,11 +123,7 @@ fn send(burst: Burst, started: MonotonicTime) -> Lines {
   for episode in burst.likes { events.push(Event { kind: :like, title: episode.name }) }
   if burst.stall is some(seconds) { events.push(Event { kind: :like, title: "slow{seconds}" }) }
   for event in events { Sent.add(second / 10, event) }
-  Lines {
-    first: 1,
-    count: events.size,
-    bytes: events.map(event => json.encode(event)).join("\n").bytes,
-  }
+  Lines.new(1, events.map(event => json.encode(event)).join("\n").bytes)
 }
 
 fn sent_in(first: Int, last: Int) -> List<Event> {
