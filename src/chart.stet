@@ -39,6 +39,10 @@ pub fn Chart.of(window: Window, rules: Rules, period: Period, is_final: Bool = f
   claim result.pending == window.owed(window.open - window.length, window.open)
   claim result.is_partial == (result.pending > 0)
 
+  // So no line that was admitted to its slices is missing from it unannounced.
+  claim window.handed_in(window.open - window.length, window.open) + result.pending
+    == window.admitted(window.open - window.length, window.open)
+
   pending = window.pending_in(window.span())
   Chart {
     slice: window.open - 1,

@@ -11,6 +11,9 @@ pub data Span { start: Int, end: Int }
 
 pub fn Span.has(self, slice: Int) -> Bool { @start <= slice < @end }
 
+// Some lines that were sent to a counter, and the slice that they were put in.
+pub data Admission { slice: Size, lines: Size }
+
 pub type Window {
   // How many closed slices a chart covers.
   pub readonly length: Length,
@@ -23,10 +26,22 @@ pub type Window {
 
   // These are frozen so that a copy of the window is cheap.
   pub readonly tallies: List<Frozen<Tally>> = [],
+
+  // Every admission so far, which is the truth that `pending` is judged by.
+  pub readonly admissions: ProofOnly<List<Admission>> = proof_only([]),
 }
   // Nothing is kept of an expired slice.
   claim every tally in @tallies { tally.slice >= @open - @length }
-  claim every slice, _ in @pending { slice >= @open - @length }
+  claim every slice, lines in @pending { slice >= @open - @length and lines > 0 }
+  // Until their slice expires, the lines that were admitted are either in a tally or pending.
+  claim every span: Span {
+    if span.start >= @open - @length {
+      @admitted(span.start, span.end)
+        == @handed_in(span.start, span.end) + @owed(span.start, span.end)
+    }
+  }
+  claim every method { @length == old @length }
+  claim every method except [admit] { @admissions == old @admissions }
 
 // How many events of this kind the title has in the tallies of slices `start` to `end - 1`.
 pub spec fn true_count(
@@ -45,7 +60,19 @@ pub spec fn Window.owed(self, start: Int, end: Int) -> Int {
   @pending.entry_list().sum(entry => if start <= entry.key < end { entry.value } else { 0 })
 }
 
-pub fn Window.new(length: Length) -> Window { Window { length } }
+pub spec fn Window.admitted(self, start: Int, end: Int) -> Int {
+  @admissions.sum(admission => if start <= admission.slice < end { admission.lines } else { 0 })
+}
+
+pub spec fn Window.handed_in(self, start: Int, end: Int) -> Int {
+  @tallies.sum(tally => if start <= tally.slice < end { tally.lines } else { 0 })
+}
+
+pub fn Window.new(length: Length) -> Window {
+  claim result.length == length and result.open == 0 and result.admissions.is_empty()
+
+  Window { length }
+}
 
 // The slices that a chart covers now. It starts below 0 until the window has filled.
 pub fn Window.span(self) -> Span { Span { start: @open - @length, end: @open } }
@@ -53,16 +80,19 @@ pub fn Window.span(self) -> Span { Span { start: @open - @length, end: @open } }
 // Records lines that are about to go to a counter, and returns the slice that they belong to. That
 // is the slice by the clock, unless it was closed after the clock was read.
 pub fn Window.admit(edit self, by_clock: Size, lines: Size) -> Size {
-  claim result >= @open and (result == by_clock or by_clock < @open)
+  require lines > 0
+  claim result == max(by_clock, @open)
+  claim @admissions == old @admissions + [Admission { slice: result, lines }]
   claim @pending.get(result) == ((old @pending).get(result) else 0) + lines
   claim every other: Int {
     other == result or @pending.get(other) == (old @pending).get(other)
   }
 
-  claim identical(self, Window { ..old self, pending: @pending })
+  claim identical(self, Window { ..old self, pending: @pending, admissions: @admissions })
 
   slice = max(by_clock, @open)
   @pending.get_or_insert(slice, 0) += lines
+  @admissions = proof_only(@admissions + [Admission { slice, lines }])
   slice
 }
 
