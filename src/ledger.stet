@@ -2,7 +2,7 @@
 // the slow work of making a chart is done on a snapshot.
 import tasks
 import ./tally { Tally }
-import ./window { Length, Window }
+import ./window { Admission, Length, Window }
 
 // This is woken when a tally comes in, and when the input ends.
 pub const progress = tasks.Notify.new()
@@ -10,10 +10,25 @@ pub const progress = tasks.Notify.new()
 pub type Books {
   window: Window,
 
-  // The slice in which the input ended.
-  last_slice: Size? = none,
+  // The newest slice in which lines were admitted or the input ended.
+  newest_slice: Size = 0,
+  has_input_ended: Bool = false,
   rejected: Size = 0,
 }
+  claim every admission in @window.admissions { admission.slice <= @newest_slice }
+  claim every method except [end_input] { @has_input_ended == old @has_input_ended }
+  claim every method except [admit] { @window.admissions == old @window.admissions }
+  claim every method except [close] { @window.open == old @window.open }
+  claim every method except [hand_in] { @rejected == old @rejected }
+  // A slice is closed early once it's known to be the last, so nothing may undo that.
+  claim every method {
+    every slice: Size {
+      if (old self).has_nothing_after(slice) { @has_nothing_after(slice) }
+    }
+  }
+
+// What a chart is made from.
+pub data Snapshot { window: Window, is_final: Bool }
 
 pub locked port Ledger = Books {
   admit,
@@ -26,33 +41,89 @@ pub locked port Ledger = Books {
   rejected_lines,
 }
 
-pub fn Books.new(length: Length) -> Books { Books { window: Window.new(length) } }
+// The input ended by this slice, and no counter has lines of a slice that hasn't expired.
+spec fn Books.has_nothing_after(self, slice: Int) -> Bool {
+  @has_input_ended and @newest_slice <= slice and @window.pending.is_empty()
+}
+
+// Every line that was admitted to a slice that a chart covers is in a tally.
+spec fn has_every_line(window: Window) -> Bool {
+  start = window.open - window.length
+  window.handed_in(start, window.open) == window.admitted(start, window.open)
+}
+
+pub fn Books.new(length: Length) -> Books {
+  claim result.window.length == length and result.window.admissions.is_empty()
+  claim not result.has_input_ended and result.newest_slice == 0 and result.rejected == 0
+
+  Books { window: Window.new(length) }
+}
 
 pub fn Books.admit(edit self, by_clock: Size, lines: Size) -> Size {
-  @window.admit(by_clock, lines)
+  require not @has_input_ended
+  claim result == max(by_clock, @window.open) and @newest_slice == max(old @newest_slice, result)
+  claim @window.admissions == old @window.admissions + [Admission { slice: result, lines }]
+
+  slice = @window.admit(by_clock, lines)
+  @newest_slice = max(@newest_slice, slice)
+  slice
 }
 
 pub fn Books.hand_in(edit self, take tally: Frozen<Tally>) {
+  // Rejections count toward the exit code even if their slice has expired.
+  claim @rejected == old @rejected + old tally.rejected
+  claim if old tally.slice >= @window.open - @window.length {
+    identical(@window.tallies, old @window.tallies + [old tally])
+  }
+
   @rejected += tally.rejected
   @window.hand_in(tally)
   progress.wake_all()
 }
 
 pub fn Books.end_input(edit self, by_clock: Size) {
-  @last_slice = max(by_clock, @window.open)
+  require not @has_input_ended
+  claim @has_input_ended and @newest_slice == max(old @newest_slice, max(by_clock, @window.open))
+
+  @newest_slice = max(@newest_slice, max(by_clock, @window.open))
+  @has_input_ended = true
   progress.wake_all()
 }
 
-pub fn Books.close(edit self, slice: Size) { @window.close(slice) }
+pub fn Books.close(edit self, slice: Size) {
+  claim @window.open == slice + 1
 
-// Whether a chart of the closed slices would have all of their lines.
-pub fn Books.is_complete(self) -> Bool { @window.pending_in(@window.span()) == 0 }
-
-// Whether a chart of this slice would be the last that has anything new.
-pub fn Books.is_finished_by(self, slice: Size) -> Bool {
-  @last_slice is some(last) and last <= slice and @window.pending.is_empty()
+  @window.close(slice)
 }
 
-pub fn Books.snapshot(self) -> Window { @window }
+// Whether a chart of the closed slices would have all of their lines.
+pub fn Books.is_complete(self) -> Bool {
+  claim result == has_every_line(@window)
+
+  @window.pending_in(@window.span()) == 0
+}
+
+// Whether a chart of this slice would be the last that has anything new.
+pub fn Books.is_finished_by(self, slice: Int) -> Bool {
+  claim result == @has_nothing_after(slice)
+
+  @has_input_ended and @newest_slice <= slice and @window.pending.is_empty()
+}
+
+// Both parts are read under one lock, so the final chart can't miss a tally.
+pub fn Books.snapshot(self) -> Snapshot {
+  claim identical(result.window, @window)
+  claim result.is_final == @has_nothing_after(@window.open - 1)
+
+  // Stopping after the final chart loses no line: none is still to come, none is in a later slice,
+  // and none of the chart's own is with a counter.
+  claim if result.is_final {
+    @has_input_ended
+      and has_every_line(result.window)
+      and every admission in result.window.admissions { admission.slice < result.window.open }
+  }
+
+  Snapshot { window: @window, is_final: @is_finished_by(@window.open - 1) }
+}
 
 pub fn Books.rejected_lines(self) -> Size { @rejected }

@@ -10,7 +10,7 @@ import queue
 import system
 import tasks
 import ./chart { Chart, Rules }
-import ./ledger { Books, Ledger, progress }
+import ./ledger { Books, Ledger, Snapshot, progress }
 import ./lines { Lines }
 import ./outbox { Newest, Outbox }
 import ./schedule { Schedule, SliceDuration }
@@ -142,9 +142,7 @@ fn run_chart_maker(settings: Settings, schedule: Schedule) {
     deadline = schedule.end_of(slice) + settings.grace
     _ = progress.wait_until(time_until(deadline), () => Ledger.is_complete())
 
-    // This is asked before the snapshot, so that the last chart can't miss a tally.
-    is_final = Ledger.is_finished_by(slice)
-    window = Ledger.snapshot()
+    Snapshot { window, is_final } = Ledger.snapshot()
     period = schedule.period(window.span(), Clock.monotonic())
     Outbox.offer(Chart.of(window, settings.rules, period, is_final))
     if is_final { return Outbox.close() }
