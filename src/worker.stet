@@ -86,6 +86,16 @@ fn run_reader<S: Owned, E>(
 
 // Waits while the queue is full, so a flood slows the sender down and loses nothing.
 fn dispatch(schedule: Schedule, take lines: Lines) {
+  // The lines are queued once, and in the slice for which the ledger expects just that many.
+  claim Ledger.admit.calls.size == 1 and queue.put<Batch>.calls.size == 1
+  claim before queue.put<Batch>(_, queued) {
+    queued.bytes == old lines.bytes
+      and queued.first_line == old lines.first
+      and any Ledger.admit(_, expected) returned admitted_to {
+        queued.slice == admitted_to and queued.bytes.parts('\n').size == expected
+      }
+  }
+
   slice = Ledger.admit(schedule.slice_at(Clock.monotonic()), lines.count)
   batch = Batch { slice, first_line: lines.first, bytes: lines.bytes }
 
