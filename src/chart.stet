@@ -34,6 +34,7 @@ pub fn Chart.of(window: Window, rules: Rules, period: Period, is_final: Bool = f
   claim result.reads.top.has_honest_leads() and result.likes.top.has_honest_leads()
   claim has_true_risers(result.reads, window, rules, :read)
   claim has_true_risers(result.likes, window, rules, :like)
+  claim result.reads.is_orderly(rules) and result.likes.is_orderly(rules)
 
   // A chart is partial exactly when a counter still has lines from one of its slices.
   claim result.pending == window.owed(window.open - window.length, window.open)
@@ -57,7 +58,7 @@ pub fn Chart.of(window: Window, rules: Rules, period: Period, is_final: Bool = f
 
 fn board(window: Window, rules: Rules, kind: Kind) -> Board {
   claim is_true_of(result.top, window, kind) and result.top.has_honest_leads()
-  claim has_true_risers(result, window, rules, kind)
+  claim has_true_risers(result, window, rules, kind) and result.is_orderly(rules)
 
   counts = window.counts(kind, window.span())
   top = ranking.top(counts, rules.max_places)
@@ -68,12 +69,19 @@ fn board(window: Window, rules: Rules, kind: Kind) -> Board {
 // would look empty, and every title would seem to rise.
 fn risers(window: Window, rules: Rules, kind: Kind) -> Ranking? {
   claim (result is none) == (2 * rules.rise_slices > min(window.open, window.length))
-  claim if result is some(rising) { are_gains_true(rising, window, rules, kind) }
+  claim if result is some(rising) {
+    are_gains_true(rising, window, rules, kind) and rising.is_orderly(rules.max_places)
+  }
 
   if rules.rise_slices > min(window.open, window.length) / 2 { return none }
   after = Span { start: window.open - rules.rise_slices, end: window.open }
   before = Span { start: after.start - rules.rise_slices, end: after.start }
   ranking.rising(window.counts(kind, before), window.counts(kind, after), rules.max_places)
+}
+
+spec fn Board.is_orderly(self, rules: Rules) -> Bool {
+  @top.is_orderly(rules.max_places)
+    and if @rising is some(rising) { rising.is_orderly(rules.max_places) } else { true }
 }
 
 // Each title's count in the last `length` closed slices is within what the ranking says of it, and

@@ -26,6 +26,25 @@ spec fn is_above_the_rest(places: [Place], others_at_most: Int, at: Int) -> Bool
     and every below in at + 1..places.size { places[at].low > places[below].high }
 }
 
+// The places are in order, there aren't too many, and no title has two.
+pub spec fn Ranking.is_orderly(self, max_places: Int) -> Bool {
+  @places.size <= max_places and every at, place in @places {
+    every above in 0..at {
+      @places[above].title != place.title
+        and goes_before(@places[above].title, @places[above].range(), place.title, place.range())
+    }
+  }
+}
+
+spec fn Place.range(self) -> Range { Range { low: @low, high: @high } }
+
+// Places go by the low end, then by the high end, and then by title.
+spec fn goes_before(title: Str, range: Range, rival: Str, rival_range: Range) -> Bool {
+  if range.low != rival_range.low { return range.low > rival_range.low }
+  if range.high != rival_range.high { return range.high > rival_range.high }
+  title < rival
+}
+
 pub spec fn Ranking.lists(self, title: Str) -> Bool {
   any place in @places { place.title == title }
 }
@@ -40,7 +59,7 @@ pub spec fn Ranking.covers(self, counts: Counts) -> Bool {
 
 // Ranks the titles with the most events.
 pub fn top(counts: Counts, max_places: MaxPlaces) -> Ranking {
-  claim result.covers(counts) and result.has_honest_leads()
+  claim result.covers(counts) and result.has_honest_leads() and result.is_orderly(max_places)
 
   // A title that's called certainly ahead truly has more events than any title not placed above it,
   // even if all of the pending events turn out to be for that other title.
@@ -71,7 +90,7 @@ pub spec fn is_gain_covered(
 
 // Ranks the titles that certainly gained events from one period to the next, by that gain.
 pub fn rising(before: Counts, after: Counts, max_places: MaxPlaces) -> Ranking {
-  claim result.has_honest_leads()
+  claim result.has_honest_leads() and result.is_orderly(max_places)
   claim every place in result.places {
     place.low > 0 and is_gain_covered(before, after, place.title, place.low, place.high)
   }
@@ -104,21 +123,18 @@ fn gain_ranges(before: Counts, after: Counts) -> Map<Text, Range> {
 // Lists the titles that are certainly above 0, by their low ends, since those are what's known to
 // have happened. No title that's missing from `ranges` may be above `untracked_high`.
 fn rank(ranges: Map<Text, Range>, untracked_high: Int, max_places: MaxPlaces) -> Ranking {
-  claim result.has_honest_leads()
-  claim every place in result.places {
-    ranges.get(place.title) == Range { low: place.low, high: place.high } and place.low > 0
-  }
+  claim result.has_honest_leads() and result.is_orderly(max_places)
+  claim every place in result.places { ranges.get(place.title) == place.range() and place.low > 0 }
 
   claim result.others_at_most >= untracked_high
   claim every title, range in ranges { result.lists(title) or range.high <= result.others_at_most }
 
-  // A title above 0 is left out only if the places are all taken, by titles that are no lower.
-  claim result.places.size <= max_places
+  // A title above 0 is left out only if the places are all taken, by titles that go before it.
   claim every title, range in ranges {
     result.lists(title)
       or range.low <= 0
       or (result.places.size == max_places
-        and every place in result.places { place.low >= range.low })
+        and every place in result.places { goes_before(place.title, place.range(), title, range) })
   }
 
   entries = highest_first(ranges)
@@ -146,7 +162,10 @@ fn highest_first(ranges: Map<Text, Range>) -> List<MapEntry<Text, Range>> {
   }
 
   claim every at, entry in result {
-    every above in 0..at { result[above].value.low >= entry.value.low }
+    every above in 0..at {
+      result[above].key != entry.key
+        and goes_before(result[above].key, result[above].value, entry.key, entry.value)
+    }
   }
 
   var entries = ranges.entry_list()

@@ -31,6 +31,15 @@ test "a wide range far down makes a lead too close, though the next place is cle
     == "a 100-100 too_close, b 90-90 too_close, c 10-120 certain; others 0"
 }
 
+test "places with the same low end go by the high end, and then by title" {
+  ranges = Map<Text, Range>.of_pairs([
+    ("b", Range { low: 5, high: 5 }),
+    ("a", Range { low: 5, high: 5 }),
+    ("c", Range { low: 5, high: 6 }),
+  ])
+  expect rank(ranges, 0, 2).outline() == "c 5-6 too_close, a 5-5 too_close; others 5"
+}
+
 test "no events make an empty ranking" {
   expect top(merged(9, []), 9) == Ranking { places: [], others_at_most: 0 }
 }
