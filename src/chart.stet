@@ -2,7 +2,7 @@
 import json { Json }
 import ./ranking { MaxPlaces, Ranking }
 import ./tally { Kind }
-import ./window { Length, Span, Window, true_count }
+import ./window { Length, Span, Window, true_count, true_total }
 
 // Risers compare the newest `rise_slices` with as many slices before them.
 pub data Rules { max_places: MaxPlaces, rise_slices: Length }
@@ -30,11 +30,9 @@ Chart is Json {
 }
 
 pub fn Chart.of(window: Window, rules: Rules, period: Period, is_final: Bool = false) -> Chart {
-  claim is_true_of(result.reads.top, window, :read) and is_true_of(result.likes.top, window, :like)
-  claim result.reads.top.has_honest_leads() and result.likes.top.has_honest_leads()
-  claim has_true_risers(result.reads, window, rules, :read)
-  claim has_true_risers(result.likes, window, rules, :like)
-  claim result.reads.is_orderly(rules) and result.likes.is_orderly(rules)
+  claim result.reads.describes(window, rules, :read)
+    and result.likes.describes(window, rules, :like)
+  claim result.slice == window.open - 1 and result.period == period and result.is_final == is_final
 
   // A chart is partial exactly when a counter still has lines from one of its slices.
   claim result.pending == window.owed(window.open - window.length, window.open)
@@ -57,8 +55,7 @@ pub fn Chart.of(window: Window, rules: Rules, period: Period, is_final: Bool = f
 }
 
 fn board(window: Window, rules: Rules, kind: Kind) -> Board {
-  claim is_true_of(result.top, window, kind) and result.top.has_honest_leads()
-  claim has_true_risers(result, window, rules, kind) and result.is_orderly(rules)
+  claim result.describes(window, rules, kind)
 
   counts = window.counts(kind, window.span())
   top = ranking.top(counts, rules.max_places)
@@ -68,10 +65,7 @@ fn board(window: Window, rules: Rules, kind: Kind) -> Board {
 // Both periods have to be in the window, and after the worker's start. Otherwise the earlier one
 // would look empty, and every title would seem to rise.
 fn risers(window: Window, rules: Rules, kind: Kind) -> Ranking? {
-  claim (result is none) == (2 * rules.rise_slices > min(window.open, window.length))
-  claim if result is some(rising) {
-    are_gains_true(rising, window, rules, kind) and rising.is_orderly(rules.max_places)
-  }
+  claim are_true_risers(result, window, rules, kind)
 
   if rules.rise_slices > min(window.open, window.length) / 2 { return none }
   after = Span { start: window.open - rules.rise_slices, end: window.open }
@@ -79,9 +73,13 @@ fn risers(window: Window, rules: Rules, kind: Kind) -> Ranking? {
   ranking.rising(window.counts(kind, before), window.counts(kind, after), rules.max_places)
 }
 
-spec fn Board.is_orderly(self, rules: Rules) -> Bool {
-  @top.is_orderly(rules.max_places)
-    and if @rising is some(rising) { rising.is_orderly(rules.max_places) } else { true }
+// All that's claimed of the results for one kind of event.
+spec fn Board.describes(self, window: Window, rules: Rules, kind: Kind) -> Bool {
+  @events == true_total(window.tallies, kind, window.open - window.length, window.open)
+    and is_true_of(@top, window, kind)
+    and @top.has_honest_leads()
+    and @top.is_orderly(rules.max_places)
+    and are_true_risers(@rising, window, rules, kind)
 }
 
 // Each title's count in the last `length` closed slices is within what the ranking says of it, and
@@ -100,21 +98,33 @@ spec fn is_true_of(top: Ranking, window: Window, kind: Kind) -> Bool {
     }
 }
 
-spec fn has_true_risers(board: Board, window: Window, rules: Rules, kind: Kind) -> Bool {
-  match board.rising {
-    some(rising) => are_gains_true(rising, window, rules, kind)
-    none => 2 * rules.rise_slices > min(window.open, window.length)
-  }
+spec fn are_true_risers(listed: Ranking?, window: Window, rules: Rules, kind: Kind) -> Bool {
+  has_both_periods = 2 * rules.rise_slices <= min(window.open, window.length)
+  rising = listed else return not has_both_periods
+  has_both_periods
+    and are_gains_true(rising, window, rules, kind)
+    and rising.has_honest_leads()
+    and rising.is_orderly(rules.max_places)
 }
 
-// Each riser truly gained, by an amount in its range, whichever titles the pending lines are for.
+spec fn true_gain(window: Window, rules: Rules, kind: Kind, title: Str) -> Int {
+  middle = window.open - rules.rise_slices
+  true_count(window.tallies, kind, middle, window.open, title)
+    - true_count(window.tallies, kind, middle - rules.rise_slices, middle, title)
+}
+
+// Each riser truly gained, by an amount in its range, and no other title gained more than
+// `others_at_most`, whichever titles the pending lines are for.
 spec fn are_gains_true(rising: Ranking, window: Window, rules: Rules, kind: Kind) -> Bool {
   middle = window.open - rules.rise_slices
-  start = middle - rules.rise_slices
-  rising.has_honest_leads() and every place in rising.places {
-    gain = true_count(window.tallies, kind, middle, window.open, place.title)
-      - true_count(window.tallies, kind, start, middle, place.title)
-    0 < place.low <= gain - window.owed(start, middle)
-      and gain + window.owed(middle, window.open) <= place.high
-  }
+  pending_before = window.owed(middle - rules.rise_slices, middle)
+  pending_after = window.owed(middle, window.open)
+  (every place in rising.places {
+    gain = true_gain(window, rules, kind, place.title)
+    0 < place.low <= gain - pending_before and gain + pending_after <= place.high
+  })
+    and every title: Text {
+      rising.lists(title)
+        or true_gain(window, rules, kind, title) + pending_after <= rising.others_at_most
+    }
 }

@@ -56,6 +56,11 @@ pub spec fn true_count(
   })
 }
 
+// How many events of this kind are in the tallies of those slices, for all titles together.
+pub spec fn true_total(tallies: [Frozen<Tally>], kind: Kind, start: Int, end: Int) -> Int {
+  tallies.sum(tally => if start <= tally.slice < end { tally.summary(kind).events.size } else { 0 })
+}
+
 pub spec fn Window.owed(self, start: Int, end: Int) -> Int {
   @pending.entry_list().sum(entry => if start <= entry.key < end { entry.value } else { 0 })
 }
@@ -145,6 +150,7 @@ pub fn Window.counts(self, kind: Kind, span: Span) -> Counts {
     occurrences(result.events, title) == true_count(@tallies, kind, span.start, span.end, title)
   }
 
+  claim result.total == true_total(@tallies, kind, span.start, span.end)
   claim result.pending == @owed(span.start, span.end)
 
   var counts = Counts.new(@pending_in(span))

@@ -142,6 +142,15 @@ fn hand_in(tally: Frozen<Tally>) {
 }
 
 fn run_chart_maker(settings: Settings, schedule: Schedule) {
+  // A chart is final only if the ledger said so, and the charts end only with the final one.
+  claim before Outbox.offer(offered) {
+    last Ledger.snapshot returned seen
+      and offered.is_final == seen.is_final
+      and offered.slice == seen.window.open - 1
+  }
+
+  claim before Outbox.close() { last Outbox.offer(offered) returned _ and offered.is_final }
+
   var slice: Size = 0
   loop {
     wait_for_end(schedule, slice)
