@@ -77,6 +77,7 @@ fn risers(window: Window, rules: Rules, kind: Kind) -> Ranking? {
 spec fn Board.describes(self, window: Window, rules: Rules, kind: Kind) -> Bool {
   @events == true_total(window.tallies, kind, window.open - window.length, window.open)
     and is_true_of(@top, window, kind)
+    and is_top_tight(@top, window, rules, kind)
     and @top.has_honest_leads()
     and @top.is_orderly(rules.max_places)
     and are_true_risers(@rising, window, rules, kind)
@@ -89,7 +90,7 @@ spec fn is_true_of(top: Ranking, window: Window, kind: Kind) -> Bool {
   pending = window.owed(start, window.open)
   (every place in top.places {
     count = true_count(window.tallies, kind, start, window.open, place.title)
-    place.low <= count and count + pending <= place.high
+    0 < place.low <= count and count + pending <= place.high
   })
     and every title: Text {
       top.lists(title)
@@ -98,11 +99,23 @@ spec fn is_true_of(top: Ranking, window: Window, kind: Kind) -> Bool {
     }
 }
 
+// A ranking could be true just by saying very little, which this rules out.
+spec fn is_top_tight(top: Ranking, window: Window, rules: Rules, kind: Kind) -> Bool {
+  start = window.open - window.length
+  margin = window.margin(kind, start, window.open)
+  top.is_tight(
+    rules.max_places,
+    margin,
+    title => true_count(window.tallies, kind, start, window.open, title),
+  )
+}
+
 spec fn are_true_risers(listed: Ranking?, window: Window, rules: Rules, kind: Kind) -> Bool {
   has_both_periods = 2 * rules.rise_slices <= min(window.open, window.length)
   rising = listed else return not has_both_periods
   has_both_periods
     and are_gains_true(rising, window, rules, kind)
+    and are_gains_tight(rising, window, rules, kind)
     and rising.has_honest_leads()
     and rising.is_orderly(rules.max_places)
 }
@@ -127,4 +140,11 @@ spec fn are_gains_true(rising: Ranking, window: Window, rules: Rules, kind: Kind
       rising.lists(title)
         or true_gain(window, rules, kind, title) + pending_after <= rising.others_at_most
     }
+}
+
+spec fn are_gains_tight(rising: Ranking, window: Window, rules: Rules, kind: Kind) -> Bool {
+  middle = window.open - rules.rise_slices
+  margin = window.margin(kind, middle - rules.rise_slices, middle)
+    + window.margin(kind, middle, window.open)
+  rising.is_tight(rules.max_places, margin, title => true_gain(window, rules, kind, title))
 }

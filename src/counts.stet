@@ -37,6 +37,9 @@ pub spec fn Counts.is_covered(self, title: Str, low: Int, high: Int) -> Bool {
   low <= occurrences(@events, title) and occurrences(@events, title) + @pending <= high
 }
 
+// How wide a range may be.
+pub spec fn Counts.margin(self) -> Int { @floor + @pending }
+
 pub fn Counts.new(pending: Size) -> Counts {
   claim result.events.is_empty() and result.pending == pending and result.floor == 0
 
@@ -86,7 +89,7 @@ spec fn has_slot_added(
 
 pub fn Counts.range_of(self, title: Str) -> Range {
   claim @is_covered(title, result.low, result.high)
-  claim result.high - result.low <= @floor + @pending
+  claim result.high - result.low <= @margin()
 
   share = @shares.get(title) else return @untracked_range()
   Range { low: share.low, high: @floor + share.above_floor + @pending }
@@ -98,6 +101,7 @@ pub fn Counts.untracked_range(self) -> Range { Range { low: 0, high: @floor + @p
 // The range of each title that some summary tracks.
 pub fn Counts.ranges(self) -> Map<Text, Range> {
   claim every title, range in result { @is_covered(title, range.low, range.high) }
+  claim every _, range in result { range.high - range.low <= @margin() }
   claim every title: Text {
     result.has(title) or @is_covered(title, 0, @floor + @pending)
   }

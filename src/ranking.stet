@@ -57,9 +57,25 @@ pub spec fn Ranking.covers(self, counts: Counts) -> Bool {
     }
 }
 
+// The ranking is vague by no more than `margin`. `truth` gives a title's true count or gain.
+pub spec fn Ranking.is_tight(self, max_places: Int, margin: Int, truth: fn(Str) -> Int) -> Bool {
+  (every place in @places { place.high - place.low <= margin })
+    and @others_at_most <= @cutoff(max_places) + margin
+    and (@others_at_most <= margin or any title: Text {
+      not @lists(title) and @others_at_most <= truth(title) + margin
+    })
+}
+
+// A title whose low end is above this has to be listed.
+spec fn Ranking.cutoff(self, max_places: Int) -> Int {
+  if @places.size == max_places and @places.last() is some(lowest) { lowest.low } else { 0 }
+}
+
 // Ranks the titles with the most events.
 pub fn top(counts: Counts, max_places: MaxPlaces) -> Ranking {
   claim result.covers(counts) and result.has_honest_leads() and result.is_orderly(max_places)
+  claim result.is_tight(max_places, counts.margin(), title => occurrences(counts.events, title))
+  claim every place in result.places { place.low > 0 }
 
   // A title that's called certainly ahead truly has more events than any title not placed above it,
   // even if all of the pending events turn out to be for that other title.
@@ -101,12 +117,19 @@ pub fn rising(before: Counts, after: Counts, max_places: MaxPlaces) -> Ranking {
         <= result.others_at_most
   }
 
+  claim result.is_tight(
+    max_places,
+    before.margin() + after.margin(),
+    title => occurrences(after.events, title) - occurrences(before.events, title),
+  )
+
   rank(gain_ranges(before, after), after.untracked_range().high, max_places)
 }
 
 // The range of the gain of each title that's tracked in the later period.
 fn gain_ranges(before: Counts, after: Counts) -> Map<Text, Range> {
   claim every title, gain in result { is_gain_covered(before, after, title, gain.low, gain.high) }
+  claim every _, gain in result { gain.high - gain.low <= before.margin() + after.margin() }
   claim every title: Text {
     result.has(title) or occurrences(after.events, title) <= after.floor
   }
@@ -128,6 +151,9 @@ fn rank(ranges: Map<Text, Range>, untracked_high: Int, max_places: MaxPlaces) ->
 
   claim result.others_at_most >= untracked_high
   claim every title, range in ranges { result.lists(title) or range.high <= result.others_at_most }
+  claim result.others_at_most == untracked_high or any title, range in ranges {
+    not result.lists(title) and range.high == result.others_at_most
+  }
 
   // A title above 0 is left out only if the places are all taken, by titles that go before it.
   claim every title, range in ranges {
@@ -142,7 +168,12 @@ fn rank(ranges: Map<Text, Range>, untracked_high: Int, max_places: MaxPlaces) ->
   while listed < min(max_places, entries.size) and entries[listed].value.low > 0 { listed += 1 }
 
   var others_at_most = untracked_high
-  for at in listed..entries.size { others_at_most = max(others_at_most, entries[at].value.high) }
+  for at in listed..entries.size {
+    invariant others_at_most == untracked_high
+      or any below in listed..at { entries[below].value.high == others_at_most }
+
+    others_at_most = max(others_at_most, entries[at].value.high)
+  }
 
   places = entries[..listed].map(entry => Place {
     title: entry.key,
@@ -151,7 +182,9 @@ fn rank(ranges: Map<Text, Range>, untracked_high: Int, max_places: MaxPlaces) ->
     lead: :too_close,
   })
 
-  call_leads(places, others_at_most)
+  ranking = call_leads(places, others_at_most)
+  prove every below in listed..entries.size { not ranking.lists(entries[below].key) }
+  ranking
 }
 
 // Ties go by title, so that the order doesn't depend on which counter saw a title first.

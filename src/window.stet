@@ -1,7 +1,7 @@
 // The rolling window: the tallies of the slices that haven't expired, and how many lines the
 // counters still owe for each. Slices are numbered from 0.
 import ./counts { Counts }
-import ./summary { occurrences }
+import ./summary { Capacity, error_is_small, occurrences }
 import ./tally { Kind, Tally }
 
 pub type Length = Int where 1 <= it
@@ -63,6 +63,34 @@ pub spec fn true_total(tallies: [Frozen<Tally>], kind: Kind, start: Int, end: In
 
 pub spec fn Window.owed(self, start: Int, end: Int) -> Int {
   @pending.entry_list().sum(entry => if start <= entry.key < end { entry.value } else { 0 })
+}
+
+// The most that those tallies' summaries can be wrong by, for any one title.
+spec fn max_error(tallies: [Frozen<Tally>], kind: Kind, start: Int, end: Int) -> Int {
+  tallies.sum(tally => if start <= tally.slice < end { tally.summary(kind).floor } else { 0 })
+}
+
+// How wide a range for those slices may be.
+pub spec fn Window.margin(self, kind: Kind, start: Int, end: Int) -> Int {
+  max_error(@tallies, kind, start, end) + @owed(start, end)
+}
+
+// However the events were spread over counters and slices, their merged error is at most their
+// number divided by the capacity.
+pub proof fn merged_error_is_small(
+  tallies: [Frozen<Tally>],
+  kind: Kind,
+  start: Int,
+  end: Int,
+  capacity: Capacity,
+) {
+  require every tally in tallies { tally.summary(kind).capacity == capacity }
+  claim max_error(tallies, kind, start, end) * capacity <= true_total(tallies, kind, start, end)
+
+  if tallies.last() is some(newest) {
+    merged_error_is_small(tallies[..tallies.size - 1], kind, start, end, capacity)
+    error_is_small(newest.summary(kind))
+  }
 }
 
 pub spec fn Window.admitted(self, start: Int, end: Int) -> Int {
@@ -151,6 +179,7 @@ pub fn Window.counts(self, kind: Kind, span: Span) -> Counts {
   }
 
   claim result.total == true_total(@tallies, kind, span.start, span.end)
+  claim result.margin() == @margin(kind, span.start, span.end)
   claim result.pending == @owed(span.start, span.end)
 
   var counts = Counts.new(@pending_in(span))
