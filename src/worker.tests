@@ -101,6 +101,82 @@ test "a slow publisher skips to the newest chart, and the counting doesn't wait 
     == ["10s #0: a 1-1", "35s #2: a 1-1, b 1-1, c 1-1", "60s #4: c 1-1, d 1-1"]
 }
 
+shared port Flood = Tap { draw, drawn }
+
+type Tap { batches: Size = 0 }
+
+fn Tap.draw(edit self) { @batches += 1 }
+
+fn Tap.drawn(self) -> Size { @batches }
+
+// Gives the worker batches as fast as it takes them, each of which stalls a counter for 15 s.
+fn flood(counters: CounterCount, batch_count: Size) {
+  _ = run(
+    Settings { ..usual, counters, length: 99 },
+    () => 0,
+    _ => {
+      if tasks.is_canceled() or Flood.drawn() == batch_count { return none }
+      Flood.draw()
+      reads_of("slow15")
+    },
+    count_with_stalls,
+    chart => Published.add(0s, chart),
+  )
+}
+
+fn expect_final_chart(events: Size) {
+  expect Published.all().last() is some((_, last))
+    and last.is_final
+    and not last.is_partial
+    and last.reads.events == events
+}
+
+test "when every counter is stalled the reader waits, and nothing is dropped" {
+  counters: CounterCount = each(1, 2, 3, 7, 17)
+  with Published = Shelf {}, Flood = Tap {} {
+    _ = tasks.all(
+      () => flood(counters, 5 * counters),
+      () => {
+        _ = tasks.sleep(14s)
+
+        // Each counter has one batch and two more queued, and the reader holds the next.
+        expect Flood.drawn() == 3 * counters + 1
+        expect Published.all().map(((_, chart)) => chart.pending) == [Flood.drawn()]
+      },
+    )
+
+    expect_final_chart(5 * counters)
+  }
+}
+
+test "a cancel while the queue is full loses nothing that was read" {
+  with Published = Shelf {}, Flood = Tap {} {
+    simulate(only: [], () => tasks.limit_waits(5s, () => flood(2, 99)))
+    expect Flood.drawn() == 7
+    expect_final_chart(7)
+  }
+}
+
+type Unreadable {}
+
+test "if the input fails, what was read still gets a final chart" {
+  with Published = Shelf {} {
+    expect run(
+      usual,
+      () => 0,
+      step => {
+        step += 1
+        if step > 1 { fail Unreadable {} }
+        reads_of("a slow15")
+      },
+      count_with_stalls,
+      chart => Published.add(0s, chart),
+    ) fails Unreadable {}
+
+    expect_final_chart(2)
+  }
+}
+
 // The rest of this file compares whole runs with exact counts, taken from a log of what was sent.
 type Episode = a | b | c | d | e | f | g
 type Pause = Int where 0 <= it <= 12
