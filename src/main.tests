@@ -2,6 +2,7 @@
 import exec { Script }
 import json
 import tasks
+import unix { SignalKind }
 import server/scenarios { CommandResult, HostProcess, run_command, start_command }
 import ./chart { Chart }
 import ./ranking { Place }
@@ -87,16 +88,28 @@ test "a line at the limit is judged the same if its line feed comes in a later r
 }
 
 test "a signal gets a final chart of every whole line so far" with scenarios {
+  (signal, exit_code) = each((SignalKind.hup, 129), (SignalKind.int, 130), (SignalKind.term, 143))
   with_tool(() => {
     process = start_command("")
     process.type_text(reads_of("a"))
     _ = tasks.sleep(15s)
     process.type_text(reads_of("a b") + `{"kind":"re`)
     _ = tasks.sleep(1s)
-    process.signal(:term)
-    expect process.wait_for_exit(1s) == 143 and process.stderr() == ""
+    process.signal(signal)
+    expect process.wait_for_exit(1s) == exit_code and process.stderr() == ""
     expect charts_in(process.stdout()).map(chart => (chart.reads.events, chart.is_final))
       == [(1, false), (3, true)]
+  })
+}
+
+test "after a signal, a stuck publisher is given 30 s" with scenarios {
+  with_tool(() => {
+    Exec.register("upload", Script { steps: [:read_to_end, :sleep(1h)] })
+    process = start_command("--publish upload")
+    _ = tasks.sleep(1s)
+    process.signal(:term)
+    expect process.wait_for_exit(29s) is none
+    expect process.wait_for_exit(2s) == 143
   })
 }
 

@@ -22,10 +22,10 @@ flood = "".join(
 ).encode()
 
 
-def start(options):
+def start(options, stdin=subprocess.PIPE):
     # The window is so long that nothing expires, and the final chart has every event.
     command = [PROGRAM, "--window", "1000000", *options.split()]
-    return subprocess.Popen(command, stdin=subprocess.PIPE, stdout=subprocess.PIPE)
+    return subprocess.Popen(command, stdin=stdin, stdout=subprocess.PIPE)
 
 
 def check_final(chart, capacity):
@@ -77,6 +77,19 @@ def test_signal_gets_a_final_chart():
     assert worker.wait(timeout=120) == -signal.SIGTERM
 
 
+def test_signal_stops_the_reading_of_a_file():
+    # The file is one hole, so it takes no room, but reading its one line would take many minutes.
+    with open("endless", "w+b") as endless:
+        os.remove("endless")
+        endless.truncate(1 << 40)
+        worker = start("--slice 100ms", endless)
+    assert not json.loads(worker.stdout.readline())["final"]
+    worker.send_signal(signal.SIGTERM)
+    assert json.loads(worker.stdout.readlines()[-1])["final"]
+    assert worker.wait(timeout=120) == -signal.SIGTERM
+
+
 test_ranges_hold_with_few_slots()
 test_unread_charts_stop_nothing()
 test_signal_gets_a_final_chart()
+test_signal_stops_the_reading_of_a_file()
