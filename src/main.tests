@@ -5,7 +5,7 @@ import tasks
 import unix { SignalKind }
 import server/scenarios { CommandResult, HostProcess, run_command, start_command }
 import ./chart { Chart }
-import ./ranking { Place }
+import ./ranking { Place, Ranking }
 
 fn with_tool(scene: fn()) { scenarios.run(main, autostart: false, scene) }
 
@@ -52,6 +52,21 @@ test "an event is in the slice in which its line ends" with scenarios {
     process.close_input()
     expect process.wait_for_exit(1s) == 0
     expect events_by_chart(process) == [2, 1, 0]
+  })
+}
+
+test "a chart's period is the time that its slices cover" with scenarios {
+  with_tool(() => {
+    process = start_command("--window 2")
+    _ = tasks.sleep(35.5s)
+    process.close_input()
+    expect process.wait_for_exit(1s) == 0
+    periods = charts_in(process.stdout()).map(chart => chart.period)
+    started = periods[0].from
+    expect (Clock.now() - started).seconds() == 35
+    expect periods.map(
+      period => ((period.from - started).seconds(), (period.to - started).seconds())
+    ) == [(0, 10), (0, 20), (10, 30), (20, 35)]
   })
 }
 
@@ -257,5 +272,73 @@ test "a wrong option is refused" with scenarios {
     ran = run_command(arguments)
     expect ran == CommandResult { exit_code: 2, stderr: ran.stderr }
       and ran.stderr.contains(message)
+  })
+}
+
+// The rest of this file compares the printed chart with a plain count of the same input.
+table Episode | title: Str {
+  blade       | "검"
+  moon        | "달빛"
+  tower       | "탑"
+}
+
+type Line = read(Episode) | like(Episode) | blank | bad
+
+fn Line.text(self) -> Text {
+  match self {
+    :read(episode) => reads_of(episode.title)
+    :like(episode) => "\{\"title\":\"{episode.title}\",\"kind\":\"like\"}\r\n"
+    :blank => "\n"
+    :bad => "\{}\n"
+  }
+}
+
+// Episodes are declared in the order of their titles, and the sort keeps that order for a tie.
+fn top_two(count_of: fn(Episode) -> Int) -> Ranking {
+  order = Episode.all.sorted_by(episode => -count_of(episode))
+  var places = List<Place>()
+  for at, episode in order[..2] {
+    count = count_of(episode)
+    if count == 0 { break }
+    places.push(Place {
+      title: episode.title,
+      low: count,
+      high: count,
+      lead: if count > count_of(order[at + 1]) { :certain } else { :too_close },
+    })
+  }
+
+  Ranking { places, others_at_most: count_of(order[2]) }
+}
+
+type ReadSize = Int where 1 <= it <= 100
+
+test "the chart is exact, however the input is split into reads" (
+  lines: [Line; 12],
+  read_size: ReadSize,
+) with scenarios {
+  set_time_limit(120s)
+  with_tool(() => {
+    process = start_command("--top 2 --slice 1h")
+    for chunk in lines.map(line => line.text()).join("").bytes.chunks(read_size) {
+      process.type_bytes(chunk)
+      _ = tasks.sleep(100ms)
+    }
+
+    process.close_input()
+    rejected = lines.count(line => line is :bad)
+    expect process.wait_for_exit(1s) == min(rejected, 1)
+    [chart] = charts_in(process.stdout()) else panic("expected one chart")
+    expect chart.is_final and chart.pending == 0
+    expect chart.reads.events == lines.count(line => line is :read(_))
+    expect chart.likes.events == lines.count(line => line is :like(_))
+    expect chart.reads.top == top_two(episode => lines.count(line => line == :read(episode)))
+    expect chart.likes.top == top_two(episode => lines.count(line => line == :like(episode)))
+    if lines.find(:bad) is some(at) {
+      expect process.stderr().contains("trending: line {at + 1}: ")
+      expect process.stderr().ends_with("trending: lines rejected in all: {rejected}\n")
+    } else {
+      expect process.stderr() == ""
+    }
   })
 }
