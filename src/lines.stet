@@ -72,9 +72,7 @@ pub fn Cutter.add(edit self, chunk: [u8]) -> Lines? {
   }
 
   prove @stream == through_head + ['\n'] + rest
-  prove @stream.parts('\n') == through_head.parts('\n') + [rest] by {
-    parts_join(through_head, '\n', rest)
-  }
+  prove @stream.parts('\n') == through_head.parts('\n') + [rest]
 
   lines = Lines.new(@lines_so_far + 1, replace(edit @unfinished, copy rest))
   @lines_so_far += lines.count
@@ -103,8 +101,6 @@ proof fn continues_last_line(stream: [u8], kept: [u8], more: [u8]) {
   }
 
   lines_join(stream, more)
-  lines_join(kept, more)
-  parts_one(kept, '\n')
 }
 
 // Joining two streams joins the last line of one to the first line of the other.

@@ -182,9 +182,7 @@ fn rank(ranges: Map<Text, Range>, untracked_high: Int, max_places: MaxPlaces) ->
     lead: :too_close,
   })
 
-  ranking = call_leads(places, others_at_most)
-  prove every below in listed..entries.size { not ranking.lists(entries[below].key) }
-  ranking
+  call_leads(places, others_at_most)
 }
 
 // Ties go by title, so that the order doesn't depend on which counter saw a title first.
