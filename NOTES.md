@@ -30,7 +30,9 @@
 - When the counters can't keep up, the worker reads more slowly, and drops nothing.
 - Places go by the low end of the range, then by the high end, and then by title. A tie is too close.
 - Slices are timed from the worker's start. Nothing is saved, so a restart begins an empty window.
-- The final chart waits for the counters. Its newest slice is cut short, so its risers' gains run low.
+- After the whole worker has stalled, its next chart is of the newest slice that has ended.
+- The final chart waits for a late counter until that counter's slice expires. Its newest slice is cut
+  short, so its risers' gains run low. It's published even if the input ended with a failed read.
 - SIGINT, SIGTERM and SIGHUP stop the reading and drop an unfinished line. The worker then has 30 s to
   publish the final chart, and ends by that signal.
 - A `--publish` program gets no arguments and no time limit. If it fails, that's logged, and it's run

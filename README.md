@@ -58,24 +58,59 @@ standard output failed or the final chart wasn't published.
 On four cores, with the default counters and window, it counted 200 million events in 16 s and 60 MB.
 
 ## What's proved
-These are about one counter's summary, and about a chart as it's made from the tallies handed in.
-- Each title's true count in the window is within its range, or at most `others_at_most` if it isn't
-  listed, whichever titles the pending lines turn out to be for. A riser's true gain is within its
-  range too, and above 0.
-- A lead is called certain exactly when its range is above all those below it.
+Each stage is proved by itself. The threads that carry work from one to the next are only tested.
+
+**Cutting the input into lines** (src/lines.stet), from the bytes that each read gave:
+- Wherever the reads split the input, each line is passed on once, with its own number, as soon as
+  its line feed has come. It's unchanged, except that a line over 64 KiB may be cut short, and then
+  it's still over the limit. An unfinished line is never kept beyond that limit and one byte, or
+  the size of one read if that's more.
+
+**Counting** (src/tally.stet, src/summary.stet), taking the JSON library's word for what a line says:
+- Each line of a batch is accounted for once: as an event of its own kind and title, as a blank line
+  or as a rejection. The rejection that's kept for the log is the first, with its line's number.
 - A counter never tracks more titles than its capacity, replaces only a smallest one, and has no error
   above its number of events divided by its capacity.
-- Lines are admitted to one slice, which is still open. Nothing is kept of an expired slice, and no
-  other slice's tally is dropped.
-- A chart is partial exactly when lines of its slices are recorded as pending.
+
+**Keeping the books** (src/window.stet, src/ledger.stet), for calls in any order:
+- Lines are admitted to one slice, which is still open, and the batch that's queued has that slice and
+  just those lines. Nothing is kept of an expired slice, and no other slice's tally is dropped.
+- A chart's pending lines are those admitted to its slices, less those in the tallies handed in. It's
+  partial exactly when there are some, and the ledger calls it complete exactly when there are none.
+- The ledger calls a chart final exactly when the input has ended, neither that end nor any line is in
+  a later slice, and no lines are pending. The chart maker marks the chart as the ledger says, and
+  closes the outbox only after a final one.
+
+**Making a chart** (src/chart.stet), from the tallies handed in, up to but not including its JSON:
+- `events` is the number of events of that kind in the window's tallies.
+- Each title's true count in the window is within its range, or at most `others_at_most` if it isn't
+  listed, whichever titles the pending lines turn out to be for. The same goes for gains under
+  `rising`, which is there exactly when the window holds both periods. Every low end is above 0.
+- A lead is called certain exactly when its range is above all those below it.
+- A list is in order, has no title twice, and has no more places than were asked for.
+- A list is vague by no more than a margin, which is its slices' pending lines plus their counters'
+  error. No range is wider than the margin. `others_at_most` is at most the margin above the last
+  place's low end, or above 0 if places are free, so a clear leader can't be left out. It's also at
+  most the margin above 0 or above some unlisted title's true count or gain.
+- If the counters all have one capacity, that error is at most the events divided by the capacity.
+
+**Publishing** (src/outbox.stet):
 - A new chart replaces the one that's waiting for the publisher, and a chart is given out only once.
 
-## What's only tested
-- Reading and parsing the input, and writing a chart's JSON.
-- That a chart lists the highest titles, in order, and that its merged ranges are narrow.
-- All that the threads do together: that each line reaches exactly one counter, that slices close on
-  time, that neither a late counter nor a slow publisher holds up the charts, and stopping. Whole runs
-  are compared with exact counts, in simulation with stalls and many thread orders, and in
-  test/flood.py with the real program.
+## What's checked at run time
+The worker panics if one of these fails, which only a bug could cause.
+- A batch is added to a tally of its own slice, and no more lines are handed in than were admitted.
+- Slices close in order, the input ends once, and nothing is admitted after that.
+- Arithmetic that isn't proved to fit.
 
-Arithmetic that isn't proved to fit is checked at run time.
+## What's only tested
+- The options and their defaults, and that they reach the counters and the charts.
+- Reading standard input, which JSON is an event, writing a chart's JSON, its `period`, the log and
+  the exit codes. Generated input, split into reads of many sizes, is compared with a plain count.
+- All that the threads do together: that each batch reaches exactly one counter and its tally is
+  handed in, that a full queue slows the reader and loses nothing, that slices close on time, that
+  neither a late counter nor a slow publisher holds up the charts, and that out-of-date charts are
+  skipped after a stall. Whole runs are compared with exact counts, in simulation with stalls and many
+  thread orders, and in test/flood.py with the real program.
+- That a final chart does come, after the end of the input, a failed read or a signal.
+- Which chart each run of a `--publish` program gets, and what happens when it fails.
