@@ -16,6 +16,7 @@ pub type Books {
   rejected: Size = 0,
 }
   claim every admission in @window.admissions { admission.slice <= @newest_slice }
+  claim every method except [admit, end_input] { @newest_slice == old @newest_slice }
   claim every method except [end_input] { @has_input_ended == old @has_input_ended }
   claim every method except [admit] { @window.admissions == old @window.admissions }
   claim every method except [close] { @window.open == old @window.open }
