@@ -83,6 +83,17 @@ test "bad lines are reported, and the rest are still counted" with scenarios {
   })
 }
 
+test "titles that were cut inside an emoji don't add up to one title" with scenarios {
+  with_tool(() => {
+    ran = run_command("", input: reads_of(`a\ud83d a\ud83e a\ufffd b b`))
+    expect charts_in(ran.stdout)[0].reads.top.places == [
+      Place { title: "b", low: 2, high: 2, lead: :certain },
+      Place { title: "a\u{fffd}", low: 1, high: 1, lead: :certain },
+    ]
+    expect ran.exit_code == 1 and ran.stderr.ends_with("lines rejected in all: 2\n")
+  })
+}
+
 test "a line at the limit is judged the same if its line feed comes in a later read"
     with scenarios {
   with_tool(() => {
