@@ -21,7 +21,7 @@
 ## Other rules that a user would notice
 - A title is any text that isn't empty, compared byte for byte. To rank episodes, put the episode in it.
 - An event's other fields are ignored, and a repeated event counts again.
-- An escape for half of a surrogate pair is read as U+FFFD.
+- An event whose title has half of a surrogate pair is rejected.
 - A line with over 64 KiB before its line feed is rejected, whatever it holds. Otherwise a blank line
   is passed over, and any other that isn't an event is rejected. The worker carries on. Each counter
   logs its first rejected line in a slice, and how many it had.

@@ -47,7 +47,7 @@ spec fn event_in(line: [u8]) -> Event? {
 
 // Claims take the JSON library's word for what a line says.
 fn decoded(line: [u8]) -> Event? {
-  json.decode<Event>(line) catch _ { return none }
+  json.decode_strict<Event>(line, ignores_unknown_names: true) catch _ { return none }
 }
 
 spec fn is_bad(line: [u8]) -> Bool { not is_blank(line) and event_in(line) is none }
@@ -120,7 +120,11 @@ fn Tally.add_line(edit self, line_number: Size, line: [u8]) {
     return
   }
 
-  event = json.decode<Event>(line) catch e { return @reject(line_number, "{e}") }
+  // `json.decode` would read any half of a surrogate pair as U+FFFD, and so merge different titles.
+  event = json.decode_strict<Event>(line, ignores_unknown_names: true) catch e {
+    return @reject(line_number, "{e}")
+  }
+
   @add_event(event)
 }
 

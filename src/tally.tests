@@ -14,6 +14,12 @@ test "reads and likes are counted apart, however their JSON is spelled" {
   expect tally.lines == 3 and tally.rejected == 0
 }
 
+test "what's in an event's other fields doesn't matter" {
+  other =
+    each(`"user":"a\ud83d"`, `"user":1,"user":2`, `"tags":` + "[".repeat(999) + "]".repeat(999))
+  expect tally_of([`{"kind":"read","title":"a",` + other + `}`]).reads.slots.keys() == ["a"]
+}
+
 test "a blank line is passed over" {
   tally = tally_of(["", " \r", ""])
   expect tally.lines == 3 and tally.rejected == 0
@@ -26,6 +32,8 @@ test "a line that isn't an event is rejected, and the next is still counted" {
     `{"kind":"share","title":"a"}`,
     `{"kind":"read","title":""}`,
     `{"kind":"read","title":7}`,
+    `{"kind":"read","title":"a\ud83d"}`,
+    `{"kind":"read","title":"\ude00a"}`,
     `{"kind":"read","title":"a"`,
     `{"kind":"read","title":"a","title":"c"}`,
     `{"kind":"read","title":"a"}{"kind":"read","title":"a"}`,
@@ -48,9 +56,9 @@ test "a line that's too long is rejected even if it's blank" {
 }
 
 test "titles are compared byte for byte, once their escapes are read" {
-  titles = ["a", "A", "a ", "달", `\u1103\u1161\u11af`, `\ud83d`, `\ufffd`]
+  titles = ["a", "A", "a ", "달", `\u1103\u1161\u11af`, `\ufffd`, `\ud83d\ude00`, "😀"]
   tally = tally_of([titles.map(title => `{"kind":"read","title":"` + title + `"}`).join("\n")])
-  expect tally.reads.slots.values().map(slot => slot.count) == [1, 1, 1, 1, 1, 2]
+  expect tally.reads.slots.values().map(slot => slot.count) == [1, 1, 1, 1, 1, 1, 2]
 }
 
 test "every line is accounted for, whatever its bytes" (bytes: List<u8>) {
