@@ -2,9 +2,11 @@
 # Floods the built program, $PROGRAM, through real pipes and threads, and compares its charts with
 # exact counts.
 import collections
+import contextlib
 import json
 import os
 import random
+import select
 import signal
 import subprocess
 import time
@@ -22,10 +24,10 @@ flood = "".join(
 ).encode()
 
 
-def start(options, stdin=subprocess.PIPE):
+def start(options, stdin=subprocess.PIPE, stderr=None):
     # The window is so long that nothing expires, and the final chart has every event.
     command = [PROGRAM, "--window", "1000000", *options.split()]
-    return subprocess.Popen(command, stdin=stdin, stdout=subprocess.PIPE)
+    return subprocess.Popen(command, stdin=stdin, stdout=subprocess.PIPE, stderr=stderr)
 
 
 def check_final(chart, capacity):
@@ -64,6 +66,48 @@ def test_unread_charts_stop_nothing():
     check_final(charts[-1], 2000)
 
 
+def start_with_full_log(options):
+    log, stderr = os.pipe()
+    os.set_blocking(stderr, False)
+    with contextlib.suppress(BlockingIOError):
+        while True:
+            os.write(stderr, b"\n" * 4096)
+    os.set_blocking(stderr, True)
+    worker = start(options, stderr=stderr)
+    os.close(stderr)
+    return worker, open(log)
+
+
+def next_chart(worker):
+    assert select.select([worker.stdout], [], [], 30)[0], "the charts have stopped"
+    return json.loads(worker.stdout.readline())
+
+
+def test_unread_log_stops_no_counter():
+    worker, log = start_with_full_log("--counters 1 --slice 50ms")
+    for sent in [1, 2, 3]:
+        worker.stdin.write(b'bad\n{"kind":"read","title":"a"}\n')
+        worker.stdin.flush()
+        counted = (next_chart(worker)["reads"]["events"] for _ in range(200))
+        assert sent in counted, "the counting has stopped"
+    worker.stdin.close()
+    places = [line.split(": ")[1] for line in log.read().strip().splitlines()]
+    assert places == ["line 1", "line 3", "line 5", "lines rejected in all"], places
+    assert worker.wait(timeout=120) == 1
+
+
+def test_unread_log_stops_no_publisher():
+    with open("flaky", "w") as program:
+        program.write("#!/bin/sh\n[ -e has_run ] && exec cat\ntouch has_run\nexit 7\n")
+    os.chmod("flaky", 0o755)
+    worker, log = start_with_full_log("--slice 50ms --publish ./flaky")
+    assert next_chart(worker)["slice"] > 0
+    worker.stdin.close()
+    [message] = log.read().strip().splitlines()
+    assert message.endswith("./flaky exited with 7")
+    assert worker.wait(timeout=120) == 0
+
+
 def test_signal_gets_a_final_chart():
     worker = start("--capacity 100 --slice 100ms")
     worker.stdin.write(flood * REPEATS)
@@ -91,5 +135,7 @@ def test_signal_stops_the_reading_of_a_file():
 
 test_ranges_hold_with_few_slots()
 test_unread_charts_stop_nothing()
+test_unread_log_stops_no_counter()
+test_unread_log_stops_no_publisher()
 test_signal_gets_a_final_chart()
 test_signal_stops_the_reading_of_a_file()
