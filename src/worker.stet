@@ -47,6 +47,11 @@ pub fn run<S: Owned, E: Copy>(
   count: concurrent fn(edit Tally, Batch),
   publish: concurrent fn(Chart) fails E,
 ) -> Size {
+  // Each of these blocks its thread for as long as nobody reads what it writes.
+  claim never uses Log
+  claim never uses Stderr
+  claim never uses Console except [publish]
+
   schedule = Schedule { started: Clock.monotonic(), started_on: Clock.now(), slice: settings.slice }
 
   // Counters share threads once there's one for each core, since more would fight over the queue.
