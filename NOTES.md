@@ -25,6 +25,8 @@
 - A line with over 64 KiB before its line feed is rejected, whatever it holds. Otherwise a blank line
   is passed over, and any other that isn't an event is rejected. The worker carries on. Each counter
   logs its first rejected line in a slice, and how many it had.
+- A log that nobody reads holds up only the worker's exit. The newest 1,000 messages are kept for it,
+  and it's told how many were dropped.
 - A pending line hasn't been parsed, so it widens the ranges of both reads and likes.
 - A late counter's events join their own slice in later charts, unless that slice has expired.
 - When the counters can't keep up, the worker reads more slowly, and drops nothing.

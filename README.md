@@ -97,6 +97,9 @@ Each stage is proved by itself. The threads that carry work from one to the next
 **Publishing** (src/outbox.stet):
 - A new chart replaces the one that's waiting for the publisher, and a chart is given out only once.
 
+**Logging** (src/worker.stet, src/messages.stet):
+- No stage but the logger writes to standard error, and at most 1,000 messages wait for it.
+
 ## What's checked at run time
 The worker panics if one of these fails, which only a bug could cause.
 - A batch is added to a tally of its own slice, and no more lines are handed in than were admitted.
@@ -112,5 +115,6 @@ The worker panics if one of these fails, which only a bug could cause.
   neither a late counter nor a slow publisher holds up the charts, and that out-of-date charts are
   skipped after a stall. Whole runs are compared with exact counts, in simulation with stalls and many
   thread orders, and in test/flood.py with the real program.
+- That a log that nobody reads holds up neither the counting nor the charts.
 - That a final chart does come, after the end of the input, a failed read or a signal.
 - Which chart each run of a `--publish` program gets, and what happens when it fails.

@@ -5,8 +5,10 @@ import cli
 import io
 import sockets
 import system
+import tasks
 import ./chart { Rules }
 import ./input { Input }
+import ./messages { Backlog, Messages }
 import ./publisher { NotPublished }
 import ./ranking { MaxPlaces }
 import ./schedule { SliceDuration }
@@ -50,6 +52,19 @@ fn Options.settings(self) -> Settings {
 type Failure = read_failed(io.Error) | not_published(NotPublished)
 
 fn run(options: Options) -> u8 {
+  with Messages = Backlog.new() {
+    exit_code = run_worker(options)
+    tasks.uncanceled(forever, () => messages.deliver())
+    exit_code
+  }
+}
+
+fn report(exit_code: u8, take reason: LogLine) -> u8 {
+  Messages.add(reason)
+  exit_code
+}
+
+fn run_worker(options: Options) -> u8 {
   rejected = worker.run(
     options.settings(),
     () => Input.open(),
@@ -60,14 +75,13 @@ fn run(options: Options) -> u8 {
     },
   ) catch failure {
     return match failure {
-      :read_failed(e) => io.report(2, "trending: can't read events: {e}")
-      :not_published(e) =>
-        io.report(3, "trending: can't publish a chart: {system.unquoted_line(e.reason)}")
+      :read_failed(e) => report(2, "can't read events: {e}")
+      :not_published(e) => report(3, "can't publish a chart: {system.unquoted_line(e.reason)}")
     }
   }
 
   if rejected == 0 { return 0 }
-  io.report(1, "trending: lines rejected in all: {rejected}")
+  report(1, "lines rejected in all: {rejected}")
 }
 
 fn main() -> u8 {

@@ -83,6 +83,30 @@ test "bad lines are reported, and the rest are still counted" with scenarios {
   })
 }
 
+test "the messages of several stages are each logged once, in whatever order they run"
+    with scenarios {
+  with_tool(() => {
+    Exec.register("upload", Script { steps: [:read_to_end], code: 7 })
+    process = start_command("--counters 1 --publish upload")
+    process.type_text("\{}\n")
+    _ = tasks.sleep(9s)
+    simulate(only: [], () => {
+      _ = tasks.sleep(6s)
+      expect process.stderr().lines().size == 2
+      process.type_text("\{}\n")
+      process.close_input()
+      expect process.wait_for_exit(4s) == 3
+    })
+
+    expect process.stderr().lines().sorted() == [
+      "trending: can't publish a chart: upload exited with 7",
+      "trending: can't publish chart 0: upload exited with 7",
+      "trending: line 1: \"kind\": is needed (1 rejected by this counter)",
+      "trending: line 2: \"kind\": is needed (1 rejected by this counter)",
+    ]
+  })
+}
+
 test "titles that were cut inside an emoji don't add up to one title" with scenarios {
   with_tool(() => {
     ran = run_command("", input: reads_of(`a\ud83d a\ud83e a\ufffd b b`))
@@ -125,6 +149,17 @@ test "a signal gets a final chart of every whole line so far" with scenarios {
     expect process.wait_for_exit(1s) == exit_code and process.stderr() == ""
     expect charts_in(process.stdout()).map(chart => (chart.reads.events, chart.is_final))
       == [(1, false), (3, true)]
+  })
+}
+
+test "losing the final chart is logged even after a signal" with scenarios {
+  with_tool(() => {
+    Exec.register("upload", Script { steps: [:read_to_end], code: 7 })
+    process = start_command("--publish upload")
+    _ = tasks.sleep(1s)
+    process.signal(:term)
+    expect process.wait_for_exit(1s) == 143
+    expect process.stderr() == "trending: can't publish a chart: upload exited with 7\n"
   })
 }
 

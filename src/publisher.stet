@@ -4,6 +4,7 @@ import io
 import json
 import system
 import ./chart { Chart }
+import ./messages { Messages }
 
 pub data NotPublished { reason: Text }
 
@@ -16,7 +17,7 @@ pub fn publish(chart: Chart, program: Setting?) {
   // A program that fails isn't run again on the same chart, since the next chart replaces it.
   run_program(command, line) catch e {
     if chart.is_final { fail e }
-    Log.line("trending: can't publish chart {chart.slice}: {system.unquoted_line(e.reason)}")
+    Messages.add("can't publish chart {chart.slice}: {system.unquoted_line(e.reason)}")
   }
 }
 

@@ -4,7 +4,7 @@
 //
 // Any free counter takes the next batch, so one popular title doesn't overload one counter. Only
 // the reader can be canceled. Each other stage ends once the one before it has, and its work is
-// done.
+// done. Beside them, a logger writes their messages.
 import cores
 import queue
 import system
@@ -12,13 +12,16 @@ import tasks
 import ./chart { Chart, Rules }
 import ./ledger { Books, Ledger, Snapshot, progress }
 import ./lines { Lines }
+import ./messages { Messages }
 import ./outbox { Newest, Outbox }
 import ./schedule { Schedule, SliceDuration }
 import ./summary { Capacity }
 import ./tally { Batch, Tally }
 import ./window { Length }
 
-// A program can have 256 threads, and the other stages take three.
+// A program can have 256 threads, and the other stages take four.
+const max_counter_threads = 252
+
 pub type CounterCount = Int where 1 <= it <= 253
 
 pub data Settings {
@@ -39,7 +42,8 @@ fn batches(take request: queue.Request<Batch>) -> queue.Response<Batch> { Batche
 // Counts all that `read` gets from the source that `open` makes, and publishes a chart for each
 // slice and a last one at the end. Returns the number of lines that were rejected. `count` is how a
 // counter adds a batch to its tally, which a test can slow down. `read` has to return none once
-// its task is canceled.
+// its task is canceled. Messages that come after the publisher has ended are left for the caller to
+// deliver.
 pub fn run<S: Owned, E: Copy>(
   settings: Settings,
   open: concurrent fn() -> S fails E,
@@ -48,23 +52,24 @@ pub fn run<S: Owned, E: Copy>(
   publish: concurrent fn(Chart) fails E,
 ) -> Size {
   // Each of these blocks its thread for as long as nobody reads what it writes.
-  claim never uses Log
+  claim never uses Log except [messages.deliver]
   claim never uses Stderr
   claim never uses Console except [publish]
 
   schedule = Schedule { started: Clock.monotonic(), started_on: Clock.now(), slice: settings.slice }
 
   // Counters share threads once there's one for each core, since more would fight over the queue.
-  threads = min(settings.counters, cores.count())
+  threads = min(settings.counters, min(cores.count(), max_counter_threads))
   with Batches = queue.Queue<Batch>.new(2 * settings.counters),
       Ledger = Books.new(settings.length),
       Outbox = Newest.new() {
-    cores.each(3 + threads, stage => match stage {
+    cores.each(4 + threads, stage => match stage {
       0 => run_reader(schedule, open, read)
       1 => tasks.uncanceled(forever, () => run_chart_maker(settings, schedule))
-      2 => tasks.uncanceled(forever, () => outbox.deliver(publish))
+      2 => tasks.uncanceled(forever, () => run_publisher(publish))
+      3 => tasks.uncanceled(forever, () => messages.deliver())
       else => tasks.uncanceled(forever, () => {
-        share = (settings.counters - (stage - 3)).ceil_div(threads)
+        share = (settings.counters - (stage - 4)).ceil_div(threads)
         tasks.each_index(share, _ => run_counter(settings.capacity, schedule, count))
       })
     })
@@ -142,7 +147,7 @@ fn hand_in(tally: Frozen<Tally>) {
   Ledger.hand_in(tally)
   if tally.first_rejection is some(first) {
     reason = system.unquoted_line(first.reason)
-    Log.line("trending: line {first.line}: {reason} ({tally.rejected} rejected by this counter)")
+    Messages.add("line {first.line}: {reason} ({tally.rejected} rejected by this counter)")
   }
 }
 
@@ -177,6 +182,15 @@ fn run_chart_maker(settings: Settings, schedule: Schedule) {
 // A slice ends early if the input has ended and all of it is counted.
 fn wait_for_end(schedule: Schedule, slice: Size) {
   _ = progress.wait_until(time_until(schedule.end_of(slice)), () => Ledger.is_finished_by(slice))
+}
+
+fn run_publisher<E>(publish: fn(Chart) fails E) {
+  outbox.deliver(publish) catch e {
+    Messages.close()
+    fail e
+  }
+
+  Messages.close()
 }
 
 fn time_until(deadline: MonotonicTime) -> Duration { max(deadline - Clock.monotonic(), 0s) }

@@ -1,7 +1,10 @@
 import json
 import sim
+import ./messages { Backlog }
 import ./ranking { Ranking }
 import ./tally { Event, Kind }
+
+with Messages = Backlog.new()
 
 const usual = Settings {
   counters: 3,
