@@ -35,5 +35,9 @@ expect_text out '"final":true'
 expect_exit 3 "$PROGRAM" --publish ./missing < events
 expect_text err "can't publish"
 
+expect_exit 3 "$PROGRAM" --publish false < .
+expect_text err "can't read events"
+expect_text err "can't publish a chart: false exited with 1"
+
 expect_exit 0 "$PROGRAM" --help
 expect_text out usage
