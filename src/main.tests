@@ -242,6 +242,40 @@ test "a publishing program that fails stops nothing, but losing the final chart 
   })
 }
 
+table exit_code_for(publishing_fails: Bool, read_fails: Bool, has_bad_line: Bool) -> Int {
+  true | _    | _    => 3
+  _    | true | _    => 2
+  _    | _    | true => 1
+  _    | _    | _    => 0
+}
+
+test "each thing that went wrong is logged, whatever else did" with scenarios {
+  has_bad_line = each(false, true)
+  read_fails = each(false, true)
+  publishing_fails = each(false, true)
+  arguments = each("", "--publish upload")
+  with_tool(() => {
+    Exec.register("upload", Script {
+      steps: [:read_to_end],
+      code: if publishing_fails { 7 } else { 0 },
+    })
+
+    process = start_command(arguments)
+    _ = tasks.sleep(1s)
+    if publishing_fails { process.close_output() }
+
+    // A read is already waiting, so it's the one after this text that fails.
+    if read_fails { Stdin.read_into.answer_next(:failed(:denied)) }
+    process.type_text(if has_bad_line { "\{}\n" } else { reads_of("a") })
+    process.close_input()
+
+    expect process.wait_for_exit(1s) == exit_code_for(publishing_fails, read_fails, has_bad_line)
+    expect process.stderr().contains("line 1: ") == has_bad_line
+    expect process.stderr().contains("can't read events") == read_fails
+    expect process.stderr().contains("can't publish a chart") == publishing_fails
+  })
+}
+
 fn settings_for(arguments: Str) -> Settings {
   words: List<Text> = arguments.words().map(word => copy word)
   with Env = system.FakeEnv { arguments: words } { cli.read<Options>("trending").settings() }
