@@ -53,7 +53,7 @@ While the publisher is busy, only the newest chart is kept for it. Charts that a
 can't be taken back, so give a slow consumer its charts by `--publish`.
 
 The exit code is 1 if any line was rejected, 2 for a wrong option or unreadable input, and 3 if
-standard output failed or the final chart wasn't published.
+standard output failed or the final chart wasn't published. If several apply, it's the highest.
 
 On four cores, with the default counters and window, it counted 200 million events in 16 s and 60 MB.
 

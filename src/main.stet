@@ -2,14 +2,13 @@
 //
 // Reads events from standard input as they happen, and publishes a chart after each time slice.
 import cli
-import io
 import sockets
 import system
 import tasks
 import ./chart { Rules }
 import ./input { Input }
 import ./messages { Backlog, Messages }
-import ./publisher { NotPublished }
+import ./publisher
 import ./ranking { MaxPlaces }
 import ./schedule { SliceDuration }
 import ./summary { Capacity }
@@ -49,39 +48,48 @@ fn Options.settings(self) -> Settings {
   }
 }
 
-type Failure = read_failed(io.Error) | not_published(NotPublished)
+// Several stages may fail, in any order, so each reports for itself and the worst gives the code.
+type Worst { code: u8 = 0 }
+
+locked port ExitCode = Worst { raise_to, get }
+
+fn Worst.raise_to(edit self, code: u8) { @code = max(@code, code) }
+
+fn Worst.get(self) -> u8 { @code }
+
+fn report(exit_code: u8, take reason: LogLine) {
+  Messages.add(reason)
+  ExitCode.raise_to(exit_code)
+}
+
+type AlreadyReported {}
 
 fn run(options: Options) -> u8 {
-  with Messages = Backlog.new() {
-    exit_code = run_worker(options)
+  with Messages = Backlog.new(), ExitCode = Worst {} {
+    run_worker(options)
     tasks.uncanceled(forever, () => messages.deliver())
-    exit_code
+    ExitCode.get()
   }
 }
 
-fn report(exit_code: u8, take reason: LogLine) -> u8 {
-  Messages.add(reason)
-  exit_code
-}
-
-fn run_worker(options: Options) -> u8 {
+fn run_worker(options: Options) {
   rejected = worker.run(
     options.settings(),
     () => Input.open(),
-    input => input.next() catch e { fail Failure.read_failed(e) },
+    input => input.next() catch e {
+      report(2, "can't read events: {e}")
+      fail AlreadyReported {}
+    },
     Tally.add_batch,
     chart => publisher.publish(chart, options.publish?.setting()) catch e {
-      fail Failure.not_published(e)
+      report(3, "can't publish a chart: {system.unquoted_line(e.reason)}")
+      fail AlreadyReported {}
     },
-  ) catch failure {
-    return match failure {
-      :read_failed(e) => report(2, "can't read events: {e}")
-      :not_published(e) => report(3, "can't publish a chart: {system.unquoted_line(e.reason)}")
-    }
+  ) catch AlreadyReported(_) {
+    return
   }
 
-  if rejected == 0 { return 0 }
-  report(1, "lines rejected in all: {rejected}")
+  if rejected > 0 { report(1, "lines rejected in all: {rejected}") }
 }
 
 fn main() -> u8 {
