@@ -78,8 +78,9 @@ Each stage is proved by itself. The threads that carry work from one to the next
 - A chart's pending lines are those admitted to its slices, less those in the tallies handed in. It's
   partial exactly when there are some, and the ledger calls it complete exactly when there are none.
 - The ledger calls a chart final exactly when the input has ended, neither that end nor any line is in
-  a later slice, and no lines are pending. The chart maker marks the chart as the ledger says, and
-  closes the outbox only after a final one.
+  a later slice, and no lines are pending.
+- The chart maker passes on the chart of the ledger's window unchanged, marks it final as the ledger
+  says, and closes the outbox only after a final one.
 
 **Making a chart** (src/chart.stet), from the tallies handed in, up to but not including its JSON:
 - `events` is the number of events of that kind in the window's tallies.
@@ -96,6 +97,7 @@ Each stage is proved by itself. The threads that carry work from one to the next
 
 **Publishing** (src/outbox.stet):
 - A new chart replaces the one that's waiting for the publisher, and a chart is given out only once.
+  The publisher is told to stop only when the outbox is closed and empty.
 
 **Logging** (src/worker.stet, src/messages.stet):
 - No stage but the logger writes to standard error, and at most 1,000 messages wait for it.

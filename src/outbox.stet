@@ -12,7 +12,7 @@ pub fn Newest.new() -> Newest { Newest {} }
 
 // Never waits. A chart that the publisher hasn't taken yet is dropped.
 pub fn Newest.offer(edit self, take chart: Chart) {
-  claim @chart == old chart
+  claim @chart == old chart and @is_closed == old @is_closed
 
   @chart = chart
   changed.wake_all()
@@ -28,8 +28,13 @@ pub fn Newest.close(edit self) {
 // Returns none if the publisher has to wait.
 pub fn Newest.next(edit self) -> tasks.Next<Chart>? {
   // A chart is given out once, and even after the close.
-  claim @chart is none
+  claim @chart is none and @is_closed == old @is_closed
   claim if old @chart is some(chart) { result is some(:ok(given)) and given == chart }
+
+  // No other chart is given out, and the publisher is told to stop only after the close.
+  claim if old @chart is none {
+    if @is_closed { result is some(:done) } else { result is none }
+  }
 
   if @chart.take() is some(chart) { return :ok(chart) }
   if @is_closed { :done } else { none }

@@ -159,6 +159,14 @@ fn run_chart_maker(settings: Settings, schedule: Schedule) {
       and offered.slice == seen.window.open - 1
   }
 
+  // What's proved of `Chart.of` holds of what's offered, for the window that the ledger gave.
+  claim before Outbox.offer(offered) {
+    last Ledger.snapshot returned seen
+      and any Chart.of(charted, rules, _, _) returned made {
+        identical(charted, seen.window) and rules == settings.rules and offered == made
+      }
+  }
+
   claim before Outbox.close() { last Outbox.offer(offered) returned _ and offered.is_final }
 
   var slice: Size = 0
