@@ -160,6 +160,34 @@ test "a cancel while the queue is full loses nothing that was read" {
   }
 }
 
+test "in a flood, a busy counter doesn't make another on its thread late" {
+  cores.at_most(1)
+  sim.set_max_delay(0ms)
+  started = Clock.monotonic()
+  with Published = Shelf {} {
+    _ = simulate(
+      only: [],
+      () => run(
+        Settings { ..usual, counters: 2 },
+        () => 0,
+        _ => {
+          // A trickle gives each counter a tally, and after that the queue is never empty.
+          elapsed = Clock.monotonic() - started
+          if elapsed < 8s { _ = tasks.sleep(200ms) }
+          if elapsed < 15s { reads_of("a") } else { none }
+        },
+        (edit tally, batch) => {
+          sim.block_core(100ms)
+          tally.add_batch(batch)
+        },
+        chart => Published.add(0s, chart),
+      ),
+    )
+
+    expect Published.all().map(((_, chart)) => chart.pending) == [0, 0]
+  }
+}
+
 type Unreadable {}
 
 test "if the input fails, what was read still gets a final chart" {
