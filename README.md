@@ -50,7 +50,8 @@ That prints one chart, which is spread over several lines here:
 | `--publish PROGRAM` | | Runs the program with each chart as its input, instead of printing the chart |
 
 While the publisher is busy, only the newest chart is kept for it. Charts that are already in a pipe
-can't be taken back, so give a slow consumer its charts by `--publish`.
+can't be taken back, so give a slow consumer its charts by `--publish`. Keep the log, which goes to
+standard error, out of the charts' pipe, or a message may land in the middle of a long chart.
 
 The exit code is 1 if any line was rejected, 2 for a wrong option or unreadable input, and 3 if
 standard output failed or the final chart wasn't published. If several apply, it's the highest.
@@ -100,7 +101,8 @@ Each stage is proved by itself. The threads that carry work from one to the next
   The publisher is told to stop only when the outbox is closed and empty.
 
 **Logging** (src/worker.stet, src/messages.stet):
-- No stage but the logger writes to standard error, and at most 1,000 messages wait for it.
+- No stage but the logger writes to the log, and at most 1,000 messages wait for it. A `--publish`
+  program writes its own errors there directly.
 
 ## What's checked at run time
 The worker panics if one of these fails, which only a bug could cause.
