@@ -1,26 +1,12 @@
 # Notes
 
 ## Open questions about the spec
-- **Which time puts an event in a slice?** We use the time at which the worker reads it, and ignore
-  any timestamp in the event. So a sender's wrong clock can't expire a window, but a backlog or a
-  replayed log counts as happening now.
-- **Does "processed events" include those that a late counter still holds?** We make the range right
-  either way. A partial chart's low ends leave them out, and its high ends allow for all of them.
-- **Are reads and likes one score?** The spec gives no weights, so each has its own chart.
-- **What is a fast riser?** A title that certainly had more events in the newest few slices than in
-  the same number of slices before them. Risers are ranked by that gain, and not by a ratio.
-- **Is a slow reader of standard output a "slow publisher"?** It gets the old charts that fit in the
-  pipe before it gets a new one. Only a `--publish` program always gets the newest. The alternative is
-  to require `--publish`.
 - **Should the window stop rolling when the input ends?** We let it roll on. So if a counter or the
   making of a chart takes longer than the window, the last events expire without being on any chart,
   and the final chart may be empty, with exit code 0. The alternative is to chart the window as it was
   at the end of the input, though its slices have expired by then.
 - **Should the final chart have risers?** Its newest slice is cut short but is compared as if it were
   whole, so gains run low and a riser may be missing. The alternatives are null, or whole slices only.
-- **Should `period` follow the system's clock?** We read the date once, at the start. So if the clock
-  is set later, every period is off by that much, and time that the machine sleeps expires nothing.
-  The alternative is to read it for each chart, and then periods may overlap or leave gaps.
 - **How long may a title be?** Only the line's limit bounds it, so at the defaults a flood of different
   64 KiB titles could take over 30 GB. The alternative is to reject titles over a size of your choice.
 
@@ -30,23 +16,31 @@
 3. Each event is counted once, in one time slice, and an expired slice has no effect on a chart.
 4. A counter never tracks more than its fixed number of titles, and it replaces only a smallest one.
 5. A late counter never holds up a chart, and a chart that lacks its events says that it's partial.
-6. A slow publisher never holds up the counting, and the next chart that it gets is the newest.
+6. A slow publisher never holds up the counting. The next chart that a `--publish` program gets is the
+   newest. A slow reader of standard output isn't promised that, and first gets those in its pipe.
 7. A log that nobody reads holds up neither the counting nor the charts.
 
 ## Other rules that a user would notice
 - A title is any text that isn't empty, compared byte for byte. To rank episodes, put the episode in it.
 - An event's other fields are ignored, and a repeated event counts again.
+- An event's slice goes by the time at which the worker reads it, whatever timestamp it has. So a
+  backlog or a replayed log counts as happening now.
+- Reads and likes are charted apart, and are never added up to one score.
+- Risers are ranked by their gain, and not by a ratio.
 - An event whose title has half of a surrogate pair is rejected.
 - A line with over 64 KiB before its line feed is rejected, whatever it holds. Otherwise a blank line
   is passed over, and any other that isn't an event is rejected. The worker carries on. Each counter
   logs its first rejected line in a slice, and how many it had.
 - While nobody reads the log, the newest 1,000 messages are kept for it, and it's later told how many
   were dropped. The worker waits for it before exiting.
-- A pending line hasn't been parsed, so it widens the ranges of both reads and likes.
+- Pending lines widen the ranges: the low ends leave them out, and the high ends allow for all of them.
+  They haven't been parsed, so that goes for both reads and likes.
 - A late counter's events join their own slice in later charts, unless that slice has expired.
 - When the counters can't keep up, the worker reads more slowly, and drops nothing.
 - Places go by the low end of the range, then by the high end, and then by title. A tie is too close.
 - Slices are timed from the worker's start. Nothing is saved, so a restart begins an empty window.
+- The date is read once, at the start. If the system's clock is set later, `period` doesn't follow it,
+  and time that the machine sleeps expires nothing.
 - After the whole worker has stalled, it finishes any chart that it had begun. Its next chart is of
   the newest slice that has ended, as it is whenever a chart takes longer to make than a slice.
 - The final chart waits for a late counter until that counter's slice expires. It's published even if
