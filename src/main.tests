@@ -118,6 +118,38 @@ test "titles that were cut inside an emoji don't add up to one title" with scena
   })
 }
 
+test "a title may have 512 bytes once its escapes are read, and other fields may have more"
+    with scenarios {
+  input = each(
+    reads_of("x".repeat(512)),
+    reads_of("달".repeat(170) + "ab"),
+    reads_of(`\ub2ec`.repeat(170) + "ab"),
+    `{"kind":"read","title":"탑 3화","referrer":"` + "r".repeat(2000) + `"}` + "\n",
+  )
+  with_tool(() => {
+    Exec.register("true", Script { steps: [:read_to_end] })
+    expect run_command("--publish true", input: input) == CommandResult { exit_code: 0 }
+    expect charts_in(Exec.stdin_of(0))[0].reads.events == 1
+  })
+}
+
+test "an event with a longer title is rejected, and the rest are still counted" with scenarios {
+  (kind, title) =
+    each(("read", "x".repeat(513)), ("like", "달".repeat(171)), ("read", "x".repeat(65_000)))
+  with_tool(() => {
+    long = "\{\"kind\":\"{kind}\",\"title\":\"{title}\"}\n"
+    ran = run_command("--counters 1", input: reads_of("탑") + long + reads_of("탑"))
+    expect ran.exit_code == 1
+    expect ran.stderr.lines() == [
+      "trending: line 2: \"title\": can't be over 512 bytes (1 rejected by this counter)",
+      "trending: lines rejected in all: 1",
+    ]
+    [chart] = charts_in(ran.stdout) else panic("expected one chart")
+    expect chart.reads.top.places == [Place { title: "탑", low: 2, high: 2, lead: :certain }]
+    expect chart.reads.events == 2 and chart.likes.events == 0
+  })
+}
+
 test "a line at the limit is judged the same if its line feed comes in a later read"
     with scenarios {
   with_tool(() => {
