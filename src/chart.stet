@@ -80,6 +80,7 @@ spec fn Board.describes(self, window: Window, rules: Rules, kind: Kind) -> Bool 
     and is_top_tight(@top, window, rules, kind)
     and @top.has_honest_leads()
     and @top.is_orderly(rules.max_places)
+    and @top.has_short_titles()
     and are_true_risers(@rising, window, rules, kind)
 }
 
@@ -118,6 +119,7 @@ spec fn are_true_risers(listed: Ranking?, window: Window, rules: Rules, kind: Ki
     and are_gains_tight(rising, window, rules, kind)
     and rising.has_honest_leads()
     and rising.is_orderly(rules.max_places)
+    and rising.has_short_titles()
 }
 
 spec fn true_gain(window: Window, rules: Rules, kind: Kind, title: Str) -> Int {

@@ -1,5 +1,5 @@
 // Merges summaries into a range for every title.
-import ./summary { Summary, occurrences }
+import ./summary { Summary, is_short, occurrences }
 
 // Both ends are included.
 pub data Range { low: Int, high: Int }
@@ -25,6 +25,7 @@ pub type Counts {
 }
   claim @total == @events.size
   claim every _, share in @shares { share.above_floor <= share.low }
+  claim every title, _ in @shares { is_short(title) }
   claim every title: Text {
     match @shares.get(title) {
       some(share) => share.low <= occurrences(@events, title) <= @floor + share.above_floor
@@ -102,6 +103,7 @@ pub fn Counts.untracked_range(self) -> Range { Range { low: 0, high: @floor + @p
 pub fn Counts.ranges(self) -> Map<Text, Range> {
   claim every title, range in result { @is_covered(title, range.low, range.high) }
   claim every _, range in result { range.high - range.low <= @margin() }
+  claim every title, _ in result { is_short(title) }
   claim every title: Text {
     result.has(title) or @is_covered(title, 0, @floor + @pending)
   }

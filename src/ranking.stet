@@ -1,6 +1,6 @@
 // Puts titles in order by their ranges, and says which places are too close to call.
 import ./counts { Counts, Range }
-import ./summary { occurrences }
+import ./summary { is_short, occurrences }
 
 pub type MaxPlaces = Int where 1 <= it
 
@@ -45,6 +45,10 @@ spec fn goes_before(title: Str, range: Range, rival: Str, rival_range: Range) ->
   title < rival
 }
 
+pub spec fn Ranking.has_short_titles(self) -> Bool {
+  every place in @places { is_short(place.title) }
+}
+
 pub spec fn Ranking.lists(self, title: Str) -> Bool {
   any place in @places { place.title == title }
 }
@@ -76,6 +80,7 @@ pub fn top(counts: Counts, max_places: MaxPlaces) -> Ranking {
   claim result.covers(counts) and result.has_honest_leads() and result.is_orderly(max_places)
   claim result.is_tight(max_places, counts.margin(), title => occurrences(counts.events, title))
   claim every place in result.places { place.low > 0 }
+  claim result.has_short_titles()
 
   // A title that's called certainly ahead truly has more events than any title not placed above it,
   // even if all of the pending events turn out to be for that other title.
@@ -106,7 +111,7 @@ pub spec fn is_gain_covered(
 
 // Ranks the titles that certainly gained events from one period to the next, by that gain.
 pub fn rising(before: Counts, after: Counts, max_places: MaxPlaces) -> Ranking {
-  claim result.has_honest_leads() and result.is_orderly(max_places)
+  claim result.has_honest_leads() and result.is_orderly(max_places) and result.has_short_titles()
   claim every place in result.places {
     place.low > 0 and is_gain_covered(before, after, place.title, place.low, place.high)
   }
@@ -130,6 +135,7 @@ pub fn rising(before: Counts, after: Counts, max_places: MaxPlaces) -> Ranking {
 fn gain_ranges(before: Counts, after: Counts) -> Map<Text, Range> {
   claim every title, gain in result { is_gain_covered(before, after, title, gain.low, gain.high) }
   claim every _, gain in result { gain.high - gain.low <= before.margin() + after.margin() }
+  claim every title, _ in result { is_short(title) }
   claim every title: Text {
     result.has(title) or occurrences(after.events, title) <= after.floor
   }

@@ -20,6 +20,7 @@ pub type Summary {
 }
   claim @slots.size <= @capacity
   claim @slots.size == @capacity or @floor == 0
+  claim every title, _ in @slots { is_short(title) }
   claim every _, slot in @slots {
     slot.error <= @floor <= slot.count and slot.error < slot.count
   }
@@ -32,6 +33,9 @@ pub type Summary {
     }
   }
 
+// Without a limit on a title's size, a fixed number of slots wouldn't be a fixed amount of memory.
+pub spec fn is_short(title: Str) -> Bool { title.size <= 512 }
+
 pub spec fn occurrences(events: [Text], title: Str) -> Int { events.count(event => event == title) }
 
 pub fn Summary.new(capacity: Capacity) -> Summary {
@@ -41,6 +45,7 @@ pub fn Summary.new(capacity: Capacity) -> Summary {
 }
 
 pub fn Summary.add(edit self, title: Str) {
+  proved require is_short(title)
   claim @events == old @events + [title]
   claim @capacity == old @capacity and @slots.has(title)
 

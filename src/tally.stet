@@ -2,7 +2,6 @@
 import json { Json }
 import ./summary { Capacity, Summary }
 
-// Without a limit on a title's size, a fixed number of slots wouldn't be a fixed amount of memory.
 pub const max_line_bytes = 64 * 1024
 
 pub type Kind = read | like
