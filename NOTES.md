@@ -7,8 +7,6 @@
   at the end of the input, though its slices have expired by then.
 - **Should the final chart have risers?** Its newest slice is cut short but is compared as if it were
   whole, so gains run low and a riser may be missing. The alternatives are null, or whole slices only.
-- **How long may a title be?** Only the line's limit bounds it, so at the defaults a flood of different
-  64 KiB titles could take over 30 GB. The alternative is to reject titles over a size of your choice.
 
 ## Rules that must always hold
 1. A title's true count is never outside the range that was published for it.
@@ -19,9 +17,10 @@
 6. A slow publisher never holds up the counting. The next chart that a `--publish` program gets is the
    newest. A slow reader of standard output isn't promised that, and first gets those in its pipe.
 7. A log that nobody reads holds up neither the counting nor the charts.
+8. No title over 512 bytes is ever tracked or published.
 
 ## Other rules that a user would notice
-- A title is any text that isn't empty, compared byte for byte. To rank episodes, put the episode in it.
+- A title can't be empty, and is compared byte for byte. To rank episodes, put the episode in it.
 - An event's other fields are ignored, and a repeated event counts again.
 - An event's slice goes by the time at which the worker reads it, whatever timestamp it has. So a
   backlog or a replayed log counts as happening now.

@@ -5,7 +5,8 @@ titles and the fast risers, each with a range that holds its true count.
 
 ## Running it
 Build it with `stet build -o out/trending`. It reads events from standard input as they happen, a
-line of JSON for each, and prints a line of JSON for each chart.
+line of JSON for each, and prints a line of JSON for each chart. A title may have 512 bytes of UTF-8,
+once its escapes are read. An event with a longer one is rejected, and never shortened.
 
 ```sh
 out/trending --top 2 <<'END'
@@ -71,7 +72,7 @@ Each stage is proved by itself. The threads that carry work from one to the next
 - Each line of a batch is accounted for once: as an event of its own kind and title, as a blank line
   or as a rejection. The rejection that's kept for the log is the first, with its line's number.
 - A counter never tracks more titles than its capacity, replaces only a smallest one, and has no error
-  above its number of events divided by its capacity.
+  above its number of events divided by its capacity. It tracks no title over 512 bytes.
 
 **Keeping the books** (src/window.stet, src/ledger.stet), for calls in any order:
 - Lines are admitted to one slice, which is still open, and the batch that's queued has that slice and
@@ -89,7 +90,7 @@ Each stage is proved by itself. The threads that carry work from one to the next
   listed, whichever titles the pending lines turn out to be for. The same goes for gains under
   `rising`, which is there exactly when the window holds both periods. Every low end is above 0.
 - A lead is called certain exactly when its range is above all those below it.
-- A list is in order, has no title twice, and has no more places than were asked for.
+- A list is in order, has no title twice or over 512 bytes, and has no more places than were asked for.
 - A list is vague by no more than a margin, which is its slices' pending lines plus their counters'
   error. No range is wider than the margin. `others_at_most` is at most the margin above the last
   place's low end, or above 0 if places are free, so a clear leader can't be left out. It's also at
