@@ -227,6 +227,40 @@ test "after the whole worker has stalled, it skips the charts that are out of da
   })
 }
 
+// Sends the input at its time, and stops the whole worker from 12 s to 65 s.
+fn stall_after(process: HostProcess, sent_at: Duration, input: Str) {
+  _ = tasks.sleep(sent_at)
+  process.type_text(input)
+  _ = tasks.sleep(12s - sent_at)
+  process.signal(:stop)
+  _ = tasks.sleep(53s)
+  process.signal(:cont)
+  _ = tasks.sleep(1s)
+}
+
+test "lines that expire while the whole worker is stalled are reported as lost" with scenarios {
+  with_tool(() => {
+    process = start_command("--window 2")
+    stall_after(process, 11s, reads_of("a b c"))
+    process.close_input()
+    expect process.wait_for_exit(1s) == 1 and events_by_chart(process) == [0, 0, 0]
+    expect process.stderr().lines() == [
+      "trending: lines that expired before any chart counted them: 3",
+      "trending: lines lost in all: 3",
+    ]
+  })
+}
+
+test "lines that a chart counted before the stall aren't lost" with scenarios {
+  with_tool(() => {
+    process = start_command("--window 2")
+    stall_after(process, 1s, reads_of("a b c"))
+    process.close_input()
+    expect process.wait_for_exit(1s) == 0 and events_by_chart(process) == [3, 0, 0]
+    expect process.stderr() == ""
+  })
+}
+
 test "the worker stops if nobody is left to read its charts" with scenarios {
   with_tool(() => {
     process = start_command("")

@@ -4,7 +4,7 @@ import ./messages { Backlog }
 import ./ranking { Ranking }
 import ./tally { Event, Kind }
 
-with Messages = Backlog.new()
+with Messages = Backlog.new(), Log = system.FakeLog.new()
 
 const usual = Settings {
   counters: 3,
@@ -93,6 +93,37 @@ test "a counter that's within the grace period isn't late" {
 test "a counter that's stuck for longer than the window never gets on a chart" {
   expect play([(1s, "slow45")], 51s)
     == ["12s #0 partial:", "22s #1 partial:", "32s #2 partial:", "40s #3:", "50s #4:", "51s #5:"]
+}
+
+test "a stuck counter's lines are logged as lost when their slice expires, and again in the total" {
+  (charts, _) = tasks.all(
+    () => play([(1s, "a slow45")], 51s),
+    () => {
+      _ = tasks.sleep(39s)
+      expect Log.lines == []
+      _ = tasks.sleep(2s)
+      expect Log.lines == ["trending: lines that expired before any chart counted them: 2"]
+    },
+  )
+
+  expect charts
+    == ["12s #0 partial:", "22s #1 partial:", "32s #2 partial:", "40s #3:", "50s #4:", "51s #5:"]
+  expect Log.lines[1..] == ["trending: lines lost in all: 2"]
+}
+
+test "lines that a later chart counts aren't lost" {
+  expect play([(1s, "a slow15")], 51s)[..2] == ["12s #0 partial:", "20s #1: a 1-1, slow15 1-1"]
+  expect Log.lines == []
+}
+
+test "lines that are handed in after the last chart of their slice are lost" {
+  expect play([(1s, "slow35")], 41s)[2..] == ["32s #2 partial:", "40s #3:", "41s #4:"]
+  expect Log.lines.last() == "trending: lines lost in all: 1"
+}
+
+test "a chart that a slow publisher skipped has counted its lines" {
+  expect play([(11s, "a")], 51s, time_to_publish: 60s) == ["10s #0:", "70s #5:"]
+  expect Log.lines == []
 }
 
 test "the last chart waits for a late counter, while partial ones go on" {
