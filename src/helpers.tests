@@ -1,3 +1,4 @@
+import ./chart { Chart }
 import ./counts { Counts }
 import ./summary { Capacity, Summary }
 import ./tally { Event, Kind, Tally }
@@ -26,4 +27,23 @@ pub fn admit(edit window: Window, slice: Size, titles: Str, kind: Kind = :read) 
 pub fn record(edit window: Window, slice: Size, titles: Str, kind: Kind = :read) {
   tally = admit(edit window, slice, titles, kind)
   window.hand_in(tally)
+}
+
+// Checks that the log reports just the lines that none of the charts counted. `batches` has each
+// batch's number of lines, under the title of a read that's in no other batch.
+pub fn check_losses(batches: Map<Text, Size>, charts: [Chart], log: [Text]) -> Size {
+  var uncounted = copy batches
+  for chart in charts {
+    for place in chart.reads.top.places { uncounted.swap_remove(place.title) }
+  }
+
+  lost = uncounted.values().sum()
+  losses = numbers_after("trending: lines that expired before any chart counted them: ", log)
+  expect losses.sum() == lost and not losses.has(0) and losses.size <= charts.size
+  expect numbers_after("trending: lines lost in all: ", log) == if lost > 0 { [lost] } else { [] }
+  lost
+}
+
+fn numbers_after(prefix: Str, log: [Text]) -> List<Int> {
+  log.filter_map(line => line.strip_prefix(prefix)?.to_int())
 }

@@ -5,6 +5,7 @@ import tasks
 import unix { SignalKind }
 import server/scenarios { CommandResult, HostProcess, run_command, start_command }
 import ./chart { Chart }
+import ./helpers { check_losses }
 import ./ranking { Place, Ranking }
 
 fn with_tool(scene: fn()) { scenarios.run(main, autostart: false, scene) }
@@ -258,6 +259,75 @@ test "lines that a chart counted before the stall aren't lost" with scenarios {
     process.close_input()
     expect process.wait_for_exit(1s) == 0 and events_by_chart(process) == [3, 0, 0]
     expect process.stderr() == ""
+  })
+}
+
+type Seconds = Int where 0 <= it <= 25
+type ShortWindow = Int where 1 <= it <= 3
+data Round { runs_for: Seconds, stalls_for: Seconds }
+
+test "whenever the worker stalls, each line is counted by a chart or reported as lost" (
+  rounds: [Round; 4],
+  window: ShortWindow,
+) with scenarios {
+  set_time_limit(120s)
+  with_tool(() => {
+    process = start_command("--window {window}")
+
+    // Nothing happens near a slice's end, so no chart is so soon after another as to replace it.
+    _ = tasks.sleep(500ms)
+    var batches = Map<Text, Size>()
+    for at, round in rounds {
+      process.type_text(reads_of("{at}") + "\n".repeat(at))
+      batches["{at}"] = 1 + at
+      _ = tasks.sleep(1s + 1s * round.runs_for)
+      process.signal(:stop)
+      _ = tasks.sleep(1s * round.stalls_for)
+      process.signal(:cont)
+      _ = tasks.sleep(1s)
+    }
+
+    process.close_input()
+    exit_code = process.wait_for_exit(1s)
+    log: List<Text> = process.stderr().lines().map(line => copy line)
+    expect exit_code == min(check_losses(batches, charts_in(process.stdout()), log), 1)
+  })
+}
+
+table Ending       | exit_code: Int {
+  bad_line         | 1
+  failed_read      | 2
+  failed_publisher | 3
+  signal           | 143
+  stuck_publisher  | 143
+}
+
+test "the total of lost lines is logged, however the worker ends" with scenarios {
+  ending = each(Ending.all)
+  with_tool(() => {
+    Exec.register("upload", Script {
+      steps: [:read_to_end, :sleep(if ending is :stuck_publisher { 1h } else { 0s })],
+      code: if ending is :failed_publisher { 7 } else { 0 },
+    })
+
+    process = start_command("--window 2 --publish upload")
+    stall_after(process, 11s, reads_of("a") + "\n")
+    match ending {
+      :bad_line => {
+        process.type_text("\{}\n")
+        process.close_input()
+      }
+      :failed_read => {
+        // A read is already waiting, so it's the one after this text that fails.
+        Stdin.read_into.answer_next(:failed(:denied))
+        process.type_text("\n")
+      }
+      :failed_publisher => process.close_input()
+      :signal | :stuck_publisher => process.signal(:term)
+    }
+
+    expect process.wait_for_exit(31s) == ending.exit_code
+    expect process.stderr().count("trending: lines lost in all: 2\n") == 1
   })
 }
 

@@ -1,5 +1,6 @@
 import json
 import sim
+import ./helpers { check_losses }
 import ./messages { Backlog }
 import ./ranking { Ranking }
 import ./tally { Event, Kind }
@@ -239,10 +240,65 @@ test "if the input fails, what was read still gets a final chart" {
   }
 }
 
-// The rest of this file compares whole runs with exact counts, taken from a log of what was sent.
-type Episode = a | b | c | d | e | f | g
 type Pause = Int where 0 <= it <= 12
 type Stall = Int where 0 <= it <= 35
+type Few = Int where 1 <= it <= 3
+data Parcel { pause: Pause, stall: Stall?, blank_lines: Few, has_bad_line: Bool }
+
+fn Parcel.lines(self, title: Str) -> Lines {
+  events = reads_of("{title} slow{@stall else 0}").bytes
+  Lines.new(1, concat([
+    events,
+    "\n".repeat(@blank_lines),
+    if @has_bad_line { "\nbad" } else { "" },
+  ]))
+}
+
+fn check_parcels(parcels: [Parcel], counters: Few, length: Few, time_to_publish: Duration) {
+  _ = run(
+    Settings {
+      ..usual,
+      counters,
+      length,
+      capacity: 99,
+      rules: Rules { max_places: 99, rise_slices: 1 },
+    },
+    () => 0,
+    step => {
+      parcel = try parcels.get(step)
+      _ = tasks.sleep(1s * parcel.pause)
+      step += 1
+      parcel.lines("{step - 1}")
+    },
+    count_with_stalls,
+    _ => { _ = tasks.sleep(time_to_publish) },
+  )
+
+  var batches = Map<Text, Size>()
+  for at, parcel in parcels { batches["{at}"] = parcel.lines("{at}").count }
+  _ = check_losses(batches, Outbox.offer.calls.map(call => call.args.chart), Log.lines)
+}
+
+test "however late the counters are, each line is counted by a chart or reported as lost" (
+  parcels: [Parcel; 8],
+  counters: Few,
+  length: Few,
+  seconds_to_publish: Stall,
+) {
+  set_time_limit(120s)
+  check_parcels(parcels, counters, length, 1s * seconds_to_publish)
+}
+
+test "a tally that comes just as a chart is made is counted or lost, in whatever order" {
+  set_time_limit(120s)
+  at_chart = Parcel { pause: 1, stall: 11, blank_lines: 1, has_bad_line: false }
+  at_expiry = Parcel { pause: 1, stall: 18, blank_lines: 2, has_bad_line: true }
+  at_close = Parcel { pause: 8, stall: none, blank_lines: 3, has_bad_line: false }
+  simulate(only: [], () => check_parcels([at_chart, at_expiry, at_close], 3, 1, 0s))
+}
+
+// The rest of this file compares whole runs with exact counts, taken from a log of what was sent.
+type Episode = a | b | c | d | e | f | g
 data Burst { pause: Pause, reads: [Episode; 7], likes: [Episode; 2], stall: Stall? }
 
 shared port Sent = SentLog { add, all }
