@@ -1,10 +1,6 @@
 # Notes
 
 ## Open questions about the spec
-- **Should the window stop rolling when the input ends?** We let it roll on. So if a counter or the
-  making of a chart takes longer than the window, the last events expire without being on any chart,
-  and the final chart may be empty, with exit code 0. The alternative is to chart the window as it was
-  at the end of the input, though its slices have expired by then.
 - **Should the final chart have risers?** Its newest slice is cut short but is compared as if it were
   whole, so gains run low and a riser may be missing. The alternatives are null, or whole slices only.
 
@@ -18,6 +14,7 @@
    newest. A slow reader of standard output isn't promised that, and first gets those in its pipe.
 7. A log that nobody reads holds up neither the counting nor the charts.
 8. No title over 512 bytes is ever tracked or published.
+9. Every line that was read is either counted by some chart or reported as lost, once, and never both.
 
 ## Other rules that a user would notice
 - A title can't be empty, and is compared byte for byte. To rank episodes, put the episode in it.
@@ -35,7 +32,12 @@
 - Pending lines widen the ranges: the low ends leave them out, and the high ends allow for all of them.
   They haven't been parsed, so that goes for both reads and likes.
 - A late counter's events join their own slice in later charts, unless that slice has expired.
-- When the counters can't keep up, the worker reads more slowly, and drops nothing.
+- When the counters can't keep up, the worker reads more slowly, and drops nothing from its queue.
+- The window keeps rolling after the input ends.
+- Being shown as `pending` isn't being counted, but a chart that a slow publisher skipped has counted
+  its lines. Blank and rejected lines can be lost like any others, so a line may be in both totals.
+- Lost lines are logged as their slices expire, in at most one message for each chart. Their total is
+  logged as soon as the final chart is made, even after a failure or a signal.
 - Places go by the low end of the range, then by the high end, and then by title. A tie is too close.
 - Slices are timed from the worker's start. Nothing is saved, so a restart begins an empty window.
 - The date is read once, at the start. If the system's clock is set later, `period` doesn't follow it,

@@ -54,7 +54,10 @@ While the publisher is busy, only the newest chart is kept for it. Charts that a
 can't be taken back, so give a slow consumer its charts by `--publish`. Keep the log, which goes to
 standard error, out of the charts' pipe, or a message may land in the middle of a long chart.
 
-The exit code is 1 if any line was rejected, 2 for a wrong option or unreadable input, and 3 if
+A line is lost if its slice expires before any chart has counted it, because a counter was late or no
+chart was made in time. The log says how many as it happens, and `lines lost in all: N` at the end.
+
+The exit code is 1 if any line was rejected or lost, 2 for a wrong option or unreadable input, and 3 if
 standard output failed or the final chart wasn't published. If several apply, it's the highest.
 
 On four cores, with the default counters and window, it counted 200 million events in 16 s and 60 MB.

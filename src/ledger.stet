@@ -2,7 +2,7 @@
 // the slow work of making a chart is done on a snapshot.
 import tasks
 import ./tally { Tally }
-import ./window { Admission, Length, Window }
+import ./window { Admission, Length, Span, Window }
 
 // This is woken when a tally comes in, and when the input ends.
 pub const progress = tasks.Notify.new()
@@ -14,6 +14,12 @@ pub type Books {
   newest_slice: Size = 0,
   has_input_ended: Bool = false,
   rejected: Size = 0,
+
+  // The window's tallies that haven't been in a chart yet.
+  uncharted: List<Frozen<Tally>> = [],
+
+  // The lines whose slice expired before any chart had counted them.
+  lost: Size = 0,
 }
   claim every admission in @window.admissions { admission.slice <= @newest_slice }
   claim every method except [admit, end_input] { @newest_slice == old @newest_slice }
@@ -40,6 +46,7 @@ pub locked port Ledger = Books {
   is_finished_by,
   snapshot,
   rejected_lines,
+  lost_lines,
 }
 
 // The input ended by this slice, and no counter has lines of a slice that hasn't expired.
@@ -78,6 +85,7 @@ pub fn Books.hand_in(edit self, take tally: Frozen<Tally>) {
   }
 
   @rejected += tally.rejected
+  if tally.slice >= @window.span().start { @uncharted.push(tally) }
   @window.hand_in(tally)
   progress.wake_all()
 }
@@ -91,10 +99,17 @@ pub fn Books.end_input(edit self, by_clock: Size) {
   progress.wake_all()
 }
 
-pub fn Books.close(edit self, slice: Size) {
+// Returns how many lines are lost with the slices that expire.
+pub fn Books.close(edit self, slice: Size) -> Size {
   claim @window.open == slice + 1
 
+  expiring = Span { start: @window.span().start, end: slice + 1 - @window.length }
+  lost = @window.pending_in(expiring)
+    + @uncharted.sum(tally => if expiring.has(tally.slice) { tally.lines } else { 0 })
+  @uncharted.retain(tally => tally.slice >= expiring.end)
+  @lost += lost
   @window.close(slice)
+  lost
 }
 
 // Whether a chart of the closed slices would have all of their lines.
@@ -111,8 +126,9 @@ pub fn Books.is_finished_by(self, slice: Int) -> Bool {
   @has_input_ended and @newest_slice <= slice and @window.pending.is_empty()
 }
 
-// Both parts are read under one lock, so the final chart can't miss a tally.
-pub fn Books.snapshot(self) -> Snapshot {
+// Both parts are read under one lock, so the final chart can't miss a tally. The tallies of the
+// closed slices now count as charted, so the caller has to make that chart.
+pub fn Books.snapshot(edit self) -> Snapshot {
   claim identical(result.window, @window)
   claim result.is_final == @has_nothing_after(@window.open - 1)
 
@@ -124,7 +140,11 @@ pub fn Books.snapshot(self) -> Snapshot {
       and every admission in result.window.admissions { admission.slice < result.window.open }
   }
 
+  open = @window.open
+  @uncharted.retain(tally => tally.slice >= open)
   Snapshot { window: @window, is_final: @is_finished_by(@window.open - 1) }
 }
 
 pub fn Books.rejected_lines(self) -> Size { @rejected }
+
+pub fn Books.lost_lines(self) -> Size { @lost }

@@ -11,7 +11,7 @@ test "a chart is complete once its own slices are handed in, whatever the open s
   var books = Books.new(3)
   late = books.admit_bad_line(0)
   _ = books.admit_bad_line(2)
-  books.close(1)
+  expect books.close(1) == 0
   expect not books.is_complete()
   books.hand_in(late)
   expect books.is_complete() and not books.snapshot().is_final
@@ -21,17 +21,17 @@ test "the final chart is of the slice in which the input ended, once its lines a
   var books = Books.new(3)
   late = books.admit_bad_line(0)
   books.end_input(1)
-  books.close(0)
+  expect books.close(0) == 0
   expect not books.is_finished_by(1)
   books.hand_in(late)
   expect books.is_finished_by(1) and not books.snapshot().is_final
-  books.close(1)
+  expect books.close(1) == 0
   expect books.snapshot().is_final
 }
 
 test "input that ends as its slice closes ends in the next" {
   var books = Books.new(3)
-  books.close(0)
+  expect books.close(0) == 0
   books.end_input(0)
   expect not books.snapshot().is_final and books.is_finished_by(1)
 }
@@ -40,7 +40,7 @@ test "lines of an expired slice don't hold up the final chart, but their rejecti
   var books = Books.new(1)
   late = books.admit_bad_line(0)
   books.end_input(0)
-  books.close(1)
+  expect books.close(1) == 1
   expect books.snapshot().is_final
   books.hand_in(late)
   expect books.rejected_lines() == 1 and books.snapshot().window.tallies.is_empty()

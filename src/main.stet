@@ -14,7 +14,7 @@ import ./schedule { SliceDuration }
 import ./summary { Capacity }
 import ./tally { Tally }
 import ./window { Length }
-import ./worker { CounterCount, Settings }
+import ./worker { CounterCount, Settings, Totals }
 
 const time_to_stop = 30s
 
@@ -73,7 +73,7 @@ fn run(options: Options) -> u8 {
 }
 
 fn run_worker(options: Options) {
-  rejected = worker.run(
+  Totals { rejected, lost } = worker.run(
     options.settings(),
     () => Input.open(),
     input => input.next() catch e {
@@ -90,6 +90,7 @@ fn run_worker(options: Options) {
   }
 
   if rejected > 0 { report(1, "lines rejected in all: {rejected}") }
+  if lost > 0 { ExitCode.raise_to(1) }  // The worker has logged them.
 }
 
 fn main() -> u8 {

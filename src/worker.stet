@@ -35,22 +35,24 @@ pub data Settings {
   rules: Rules,
 }
 
+// How many lines were rejected, and how many were lost. A line may be among both.
+pub data Totals { rejected: Size, lost: Size }
+
 locked port Batches = queue.Queue<Batch> { handle }
 
 fn batches(take request: queue.Request<Batch>) -> queue.Response<Batch> { Batches.handle(request) }
 
 // Counts all that `read` gets from the source that `open` makes, and publishes a chart for each
-// slice and a last one at the end. Returns the number of lines that were rejected. `count` is how a
-// counter adds a batch to its tally, which a test can slow down. `read` has to return none once
-// its task is canceled. Messages that come after the publisher has ended are left for the caller to
-// deliver.
+// slice and a last one at the end. `count` is how a counter adds a batch to its tally, which a test
+// can slow down. `read` has to return none once its task is canceled. Messages that come after the
+// publisher has ended are left for the caller to deliver.
 pub fn run<S: Owned, E: Copy>(
   settings: Settings,
   open: concurrent fn() -> S fails E,
   read: concurrent fn(edit S) -> Lines? fails E,
   count: concurrent fn(edit Tally, Batch),
   publish: concurrent fn(Chart) fails E,
-) -> Size {
+) -> Totals {
   // Each of these blocks its thread for as long as nobody reads what it writes.
   claim never uses Log except [messages.deliver]
   claim never uses Stderr
@@ -74,7 +76,7 @@ pub fn run<S: Owned, E: Copy>(
       })
     })
 
-    Ledger.rejected_lines()
+    Totals { rejected: Ledger.rejected_lines(), lost: Ledger.lost_lines() }
   }
 }
 
@@ -175,16 +177,25 @@ fn run_chart_maker(settings: Settings, schedule: Schedule) {
 
     // After a stall, the charts that are already out of date aren't made.
     slice = max(slice, schedule.slice_at(Clock.monotonic()) - 1)
-    Ledger.close(slice)
+    lost = Ledger.close(slice)
+    if lost > 0 {
+      Messages.add("lines that expired before any chart counted them: {lost}")
+    }
+
     deadline = schedule.end_of(slice) + settings.grace
     _ = progress.wait_until(time_until(deadline), () => Ledger.is_complete())
 
     Snapshot { window, is_final } = Ledger.snapshot()
     period = schedule.period(window.span(), Clock.monotonic())
     Outbox.offer(Chart.of(window, settings.rules, period, is_final))
-    if is_final { return Outbox.close() }
+    if is_final { break }
     slice += 1
   }
+
+  // This is logged here so that a stage that has failed or is stuck can't keep it from the log.
+  lost_in_all = Ledger.lost_lines()
+  if lost_in_all > 0 { Messages.add("lines lost in all: {lost_in_all}") }
+  Outbox.close()
 }
 
 // A slice ends early if the input has ended and all of it is counted.

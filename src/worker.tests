@@ -255,7 +255,7 @@ fn Parcel.lines(self, title: Str) -> Lines {
 }
 
 fn check_parcels(parcels: [Parcel], counters: Few, length: Few, time_to_publish: Duration) {
-  _ = run(
+  totals = run(
     Settings {
       ..usual,
       counters,
@@ -276,7 +276,9 @@ fn check_parcels(parcels: [Parcel], counters: Few, length: Few, time_to_publish:
 
   var batches = Map<Text, Size>()
   for at, parcel in parcels { batches["{at}"] = parcel.lines("{at}").count }
-  _ = check_losses(batches, Outbox.offer.calls.map(call => call.args.chart), Log.lines)
+  charts = Outbox.offer.calls.map(call => call.args.chart)
+  expect totals.lost == check_losses(batches, charts, Log.lines)
+  expect totals.rejected == parcels.count(parcel => parcel.has_bad_line)
 }
 
 test "however late the counters are, each line is counted by a chart or reported as lost" (

@@ -24,9 +24,9 @@ flood = "".join(
 ).encode()
 
 
-def start(options, stdin=subprocess.PIPE, stderr=None):
-    # The window is so long that nothing expires, and the final chart has every event.
-    command = [PROGRAM, "--window", "1000000", *options.split()]
+def start(options, stdin=subprocess.PIPE, stderr=None, window=1_000_000):
+    # By default the window is so long that nothing expires, and the final chart has every event.
+    command = [PROGRAM, "--window", str(window), *options.split()]
     return subprocess.Popen(command, stdin=stdin, stdout=subprocess.PIPE, stderr=stderr)
 
 
@@ -108,6 +108,21 @@ def test_unread_log_stops_no_publisher():
     assert worker.wait(timeout=120) == 0
 
 
+def test_stall_loses_no_line_unreported():
+    # With a window of one slice, no event is on two charts.
+    worker = start("--slice 1s", stderr=subprocess.PIPE, window=1)
+    worker.stdin.write(flood)
+    worker.send_signal(signal.SIGSTOP)
+    time.sleep(2.2)
+    worker.send_signal(signal.SIGCONT)
+    output, log = worker.communicate(timeout=120)
+    charts = [json.loads(line) for line in output.splitlines()]
+    counted = sum(chart["reads"]["events"] + chart["likes"]["events"] for chart in charts)
+    lost = len(events) - counted
+    assert log.endswith(b"lines lost in all: %d\n" % lost) if lost else log == b"", (lost, log)
+    assert worker.returncode == min(lost, 1)
+
+
 def test_signal_gets_a_final_chart():
     worker = start("--capacity 100 --slice 100ms")
     worker.stdin.write(flood * REPEATS)
@@ -137,5 +152,6 @@ test_ranges_hold_with_few_slots()
 test_unread_charts_stop_nothing()
 test_unread_log_stops_no_counter()
 test_unread_log_stops_no_publisher()
+test_stall_loses_no_line_unreported()
 test_signal_gets_a_final_chart()
 test_signal_stops_the_reading_of_a_file()
