@@ -84,8 +84,10 @@ Each stage is proved by itself. The threads that carry work from one to the next
   partial exactly when there are some, and the ledger calls it complete exactly when there are none.
 - The ledger calls a chart final exactly when the input has ended, neither that end nor any line is in
   a later slice, and no lines are pending.
-- The chart maker passes on the chart of the ledger's window unchanged, marks it final as the ledger
-  says, and closes the outbox only after a final one.
+- The ledger's count of lost lines is the lines admitted to the slices that have expired, less those
+  that were in a window that it gave out for a chart. By the final chart, every line is one or the other.
+- The chart maker makes a chart of each window that the ledger gives out, passes it on unchanged, marks
+  it final as the ledger says, and closes the outbox only after a final one.
 
 **Making a chart** (src/chart.stet), from the tallies handed in, up to but not including its JSON:
 - `events` is the number of events of that kind in the window's tallies.
@@ -123,6 +125,8 @@ The worker panics if one of these fails, which only a bug could cause.
   neither a late counter nor a slow publisher holds up the charts, and that out-of-date charts are
   skipped after a stall. Whole runs are compared with exact counts, in simulation with stalls and many
   thread orders, and in test/flood.py with the real program.
+- That the lost lines reach the log and the exit code. The log is compared with what the charts lack, in
+  generated runs with late counters, slow publishers and stalls, and the total is tried on each ending.
 - That a log that nobody reads holds up neither the counting nor the charts.
 - That a final chart does come, after the end of the input, a failed read or a signal.
 - Which chart each run of a `--publish` program gets, and what happens when it fails.

@@ -2,7 +2,7 @@
 // the slow work of making a chart is done on a snapshot.
 import tasks
 import ./tally { Tally }
-import ./window { Admission, Length, Span, Window }
+import ./window { Admission, Length, Span, Window, lines_in }
 
 // This is woken when a tally comes in, and when the input ends.
 pub const progress = tasks.Notify.new()
@@ -20,7 +20,23 @@ pub type Books {
 
   // The lines whose slice expired before any chart had counted them.
   lost: Size = 0,
+
+  // Each tally that has been in a chart, once, which is the truth that `lost` is judged by.
+  charted: ProofOnly<List<Frozen<Tally>>> = proof_only([]),
 }
+  // Each line of an expired slice was either counted by a chart or lost, and never both.
+  claim @window.admitted(0, @window.open - @window.length)
+    == lines_in(@charted, 0, @window.open - @window.length) + @lost
+  claim every span: Span {
+    if span.start >= @window.open - @window.length {
+      @window.handed_in(span.start, span.end)
+        == lines_in(@charted, span.start, span.end) + lines_in(@uncharted, span.start, span.end)
+    }
+  }
+  claim every tally in @charted { tally.slice < @window.open }
+  claim every tally in @uncharted { tally.slice >= @window.open - @window.length }
+  claim every method except [snapshot] { identical(@charted, old @charted) }
+  claim every method except [close] { @lost == old @lost }
   claim every admission in @window.admissions { admission.slice <= @newest_slice }
   claim every method except [admit, end_input] { @newest_slice == old @newest_slice }
   claim every method except [end_input] { @has_input_ended == old @has_input_ended }
@@ -63,6 +79,7 @@ spec fn has_every_line(window: Window) -> Bool {
 pub fn Books.new(length: Length) -> Books {
   claim result.window.length == length and result.window.admissions.is_empty()
   claim not result.has_input_ended and result.newest_slice == 0 and result.rejected == 0
+  claim result.charted.is_empty()
 
   Books { window: Window.new(length) }
 }
@@ -101,11 +118,18 @@ pub fn Books.end_input(edit self, by_clock: Size) {
 
 // Returns how many lines are lost with the slices that expire.
 pub fn Books.close(edit self, slice: Size) -> Size {
-  claim @window.open == slice + 1
+  require slice >= @window.open
+  claim @window.open == slice + 1 and @lost == old @lost + result
 
   expiring = Span { start: @window.span().start, end: slice + 1 - @window.length }
   lost = @window.pending_in(expiring)
     + @uncharted.sum(tally => if expiring.has(tally.slice) { tally.lines } else { 0 })
+  prove @window.admitted(expiring.start, expiring.end)
+    == lines_in(@charted, expiring.start, expiring.end) + lost
+  prove @window.admitted(0, expiring.end) == lines_in(@charted, 0, expiring.end) + @lost + lost by {
+    spans_add_up(@window, @charted, expiring.start, expiring.end)
+  }
+
   @uncharted.retain(tally => tally.slice >= expiring.end)
   @lost += lost
   @window.close(slice)
@@ -140,7 +164,19 @@ pub fn Books.snapshot(edit self) -> Snapshot {
       and every admission in result.window.admissions { admission.slice < result.window.open }
   }
 
+  // The lines that count as charted in its slices are just those that it has.
+  claim lines_in(@charted, @window.open - @window.length, @window.open)
+    == result.window.handed_in(@window.open - @window.length, @window.open)
+
+  // So by the final chart, each line has been counted by a chart or lost, and never both.
+  claim if result.is_final {
+    @window.admitted(0, @window.open) == lines_in(@charted, 0, @window.open) + @lost
+  } by {
+    spans_add_up(@window, @charted, @window.open - @window.length, @window.open)
+  }
+
   open = @window.open
+  @charted = proof_only(@charted + @uncharted.filter(tally => tally.slice < open))
   @uncharted.retain(tally => tally.slice >= open)
   Snapshot { window: @window, is_final: @is_finished_by(@window.open - 1) }
 }
@@ -148,3 +184,9 @@ pub fn Books.snapshot(edit self) -> Snapshot {
 pub fn Books.rejected_lines(self) -> Size { @rejected }
 
 pub fn Books.lost_lines(self) -> Size { @lost }
+
+proof fn spans_add_up(window: Window, tallies: [Frozen<Tally>], middle: Int, end: Int) {
+  require middle <= end
+  claim window.admitted(0, end) == window.admitted(0, middle) + window.admitted(middle, end)
+  claim lines_in(tallies, 0, end) == lines_in(tallies, 0, middle) + lines_in(tallies, middle, end)
+}

@@ -97,9 +97,12 @@ pub spec fn Window.admitted(self, start: Int, end: Int) -> Int {
   @admissions.sum(admission => if start <= admission.slice < end { admission.lines } else { 0 })
 }
 
-pub spec fn Window.handed_in(self, start: Int, end: Int) -> Int {
-  @tallies.sum(tally => if start <= tally.slice < end { tally.lines } else { 0 })
+// How many lines of every sort are in the tallies of those slices.
+pub spec fn lines_in(tallies: [Frozen<Tally>], start: Int, end: Int) -> Int {
+  tallies.sum(tally => if start <= tally.slice < end { tally.lines } else { 0 })
 }
+
+pub spec fn Window.handed_in(self, start: Int, end: Int) -> Int { lines_in(@tallies, start, end) }
 
 pub fn Window.new(length: Length) -> Window {
   claim result.length == length and result.open == 0 and result.admissions.is_empty()

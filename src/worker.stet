@@ -58,6 +58,10 @@ pub fn run<S: Owned, E: Copy>(
   claim never uses Stderr
   claim never uses Console except [publish]
 
+  // Anywhere else, these would count lines that are on no chart, or lose them without a word.
+  claim never uses Ledger.snapshot except [run_chart_maker]
+  claim never uses Ledger.close except [run_chart_maker]
+
   schedule = Schedule { started: Clock.monotonic(), started_on: Clock.now(), slice: settings.slice }
 
   // Counters share threads once there's one for each core, since more would fight over the queue.
@@ -168,6 +172,10 @@ fn run_chart_maker(settings: Settings, schedule: Schedule) {
         identical(charted, seen.window) and rules == settings.rules and offered == made
       }
   }
+
+  // The ledger takes a snapshot's lines as counted, so each one has to become a chart.
+  claim before Ledger.snapshot() { Ledger.snapshot.calls.size == Outbox.offer.calls.size }
+  claim Ledger.snapshot.calls.size == Outbox.offer.calls.size
 
   claim before Outbox.close() { last Outbox.offer(offered) returned _ and offered.is_final }
 
