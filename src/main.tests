@@ -71,6 +71,26 @@ test "a chart's period is the time that its slices cover" with scenarios {
   })
 }
 
+test "the final chart doesn't say that nothing is rising" with scenarios {
+  with_tool(() => {
+    process = start_command("--window 4 --rise 1")
+    for (pause, reads) in [(1s, 100), (10s, 200), (10s, 100)] {
+      _ = tasks.sleep(pause)
+      process.type_text(reads_of("b").repeat(reads))
+    }
+
+    _ = tasks.sleep(1s)
+    process.close_input()
+    expect process.wait_for_exit(1s) == 0
+    [_, whole, last] = charts_in(process.stdout()) else panic("expected three charts")
+    expect whole.reads.rising?.places == [Place { title: "b", low: 100, high: 100, lead: :certain }]
+    expect last.is_final
+    expect last.reads.top.places == [Place { title: "b", low: 400, high: 400, lead: :certain }]
+    expect last.reads.rising is none and last.likes.rising is none
+    expect process.stdout().lines()[2].count(`"rising":null`) == 2
+  })
+}
+
 test "bad lines are reported, and the rest are still counted" with scenarios {
   with_tool(() => {
     input = reads_of("a") + "\n\{}\n" + reads_of("{"x".repeat(200_000)} a")
