@@ -349,6 +349,8 @@ fn check_chart(chart: Chart) {
     check_ranking(board.top, title => times(in_window, kind, title))
     expect (board.rising is none) == (chart.slice == 0)
     if board.rising is some(rising) {
+      // Each slice of a chart that has risers has had all of its time.
+      expect chart.period.to - chart.period.from == 10s * min(chart.slice + 1, 3)
       check_ranking(rising, title => times(newest, kind, title) - times(before, kind, title))
     }
   }
