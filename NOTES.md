@@ -1,8 +1,7 @@
 # Notes
 
 ## Open questions about the spec
-- **Should the final chart have risers?** Its newest slice is cut short but is compared as if it were
-  whole, so gains run low and a riser may be missing. The alternatives are null, or whole slices only.
+None.
 
 ## Rules that must always hold
 1. A title's true count is never outside the range that was published for it.
@@ -15,6 +14,7 @@
 7. A log that nobody reads holds up neither the counting nor the charts.
 8. No title over 512 bytes is ever tracked or published.
 9. Every line that was read is either counted by some chart or reported as lost, once, and never both.
+10. Risers are only ever measured over whole slices.
 
 ## Other rules that a user would notice
 - A title can't be empty, and is compared byte for byte. To rank episodes, put the episode in it.
@@ -33,7 +33,8 @@
   They haven't been parsed, so that goes for both reads and likes.
 - A late counter's events join their own slice in later charts, unless that slice has expired.
 - When the counters can't keep up, the worker reads more slowly, and drops nothing from its queue.
-- The window keeps rolling after the input ends.
+- The window keeps rolling after the input ends. A slice that runs its full time is whole, even if the
+  input ended in it, so the charts that come while the final one waits for a late counter have risers.
 - Being shown as `pending` isn't being counted, but a chart that a slow publisher skipped has counted
   its lines. Blank and rejected lines can be lost like any others, so a line may be in both totals.
 - Lost lines are logged as their slices expire, in at most one message for each chart. Their total is

@@ -37,7 +37,7 @@ That prints one chart, which is spread over several lines here:
 | `low`, `high` | The range of the title's count, or under `rising`, of its gain |
 | `lead` | `certain` if the range is wholly above that of every title below, listed or not, and otherwise `too_close` |
 | `others_at_most` | No unlisted title is above this |
-| `rising` | Titles that certainly gained in the last `--rise` slices, against as many before them. It's null until the window holds both periods |
+| `rising` | Titles that certainly gained in the last `--rise` slices, against as many before them. It's null until the window holds both periods, and on the final chart, whose newest slice may be cut short |
 
 | Option | Default | Meaning |
 |-|-|-|
@@ -93,7 +93,8 @@ Each stage is proved by itself. The threads that carry work from one to the next
 - `events` is the number of events of that kind in the window's tallies.
 - Each title's true count in the window is within its range, or at most `others_at_most` if it isn't
   listed, whichever titles the pending lines turn out to be for. The same goes for gains under
-  `rising`, which is there exactly when the window holds both periods. Every low end is above 0.
+  `rising`, which is there exactly when the window holds both periods and the chart isn't final.
+  Every low end is above 0.
 - A lead is called certain exactly when its range is above all those below it.
 - A list is in order, has no title twice or over 512 bytes, and has no more places than were asked for.
 - A list is vague by no more than a margin, which is its slices' pending lines plus their counters'
@@ -128,5 +129,6 @@ The worker panics if one of these fails, which only a bug could cause.
 - That the lost lines reach the log and the exit code. The log is compared with what the charts lack, in
   generated runs with late counters, slow publishers and stalls, and the total is tried on each ending.
 - That a log that nobody reads holds up neither the counting nor the charts.
+- That only the final chart's newest slice can be cut short, so that risers are of whole slices.
 - That a final chart does come, after the end of the input, a failed read or a signal.
 - Which chart each run of a `--publish` program gets, and what happens when it fails.

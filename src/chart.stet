@@ -9,7 +9,8 @@ pub data Rules { max_places: MaxPlaces, rise_slices: Length }
 
 pub data Period { from: Moment, to: Moment }
 
-// The results for one kind of event. `rising` is none until there's enough history for it.
+// The results for one kind of event. `rising` is none until there's enough history for it, and on
+// the final chart.
 pub data Board { events: Size, top: Ranking, rising: Ranking? }
 
 Board is Json { writes_null = true }
@@ -30,8 +31,8 @@ Chart is Json {
 }
 
 pub fn Chart.of(window: Window, rules: Rules, period: Period, is_final: Bool = false) -> Chart {
-  claim result.reads.describes(window, rules, :read)
-    and result.likes.describes(window, rules, :like)
+  claim result.reads.describes(window, rules, :read, is_final)
+    and result.likes.describes(window, rules, :like, is_final)
   claim result.slice == window.open - 1 and result.period == period and result.is_final == is_final
 
   // A chart is partial exactly when a counter still has lines from one of its slices.
@@ -49,17 +50,20 @@ pub fn Chart.of(window: Window, rules: Rules, period: Period, is_final: Bool = f
     is_final,
     is_partial: pending > 0,
     pending,
-    reads: board(window, rules, :read),
-    likes: board(window, rules, :like),
+    reads: board(window, rules, :read, is_final),
+    likes: board(window, rules, :like, is_final),
   }
 }
 
-fn board(window: Window, rules: Rules, kind: Kind) -> Board {
-  claim result.describes(window, rules, kind)
+fn board(window: Window, rules: Rules, kind: Kind, is_final: Bool) -> Board {
+  claim result.describes(window, rules, kind, is_final)
 
   counts = window.counts(kind, window.span())
   top = ranking.top(counts, rules.max_places)
-  Board { events: counts.total, top, rising: risers(window, rules, kind) }
+
+  // The final chart's newest slice may be cut short, so it can't be compared with a whole one.
+  rising = if is_final { none } else { risers(window, rules, kind) }
+  Board { events: counts.total, top, rising }
 }
 
 // Both periods have to be in the window, and after the worker's start. Otherwise the earlier one
@@ -74,14 +78,14 @@ fn risers(window: Window, rules: Rules, kind: Kind) -> Ranking? {
 }
 
 // All that's claimed of the results for one kind of event.
-spec fn Board.describes(self, window: Window, rules: Rules, kind: Kind) -> Bool {
+spec fn Board.describes(self, window: Window, rules: Rules, kind: Kind, is_final: Bool) -> Bool {
   @events == true_total(window.tallies, kind, window.open - window.length, window.open)
     and is_true_of(@top, window, kind)
     and is_top_tight(@top, window, rules, kind)
     and @top.has_honest_leads()
     and @top.is_orderly(rules.max_places)
     and @top.has_short_titles()
-    and are_true_risers(@rising, window, rules, kind)
+    and if is_final { @rising is none } else { are_true_risers(@rising, window, rules, kind) }
 }
 
 // Each title's count in the last `length` closed slices is within what the ranking says of it, and

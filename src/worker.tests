@@ -347,7 +347,7 @@ fn check_chart(chart: Chart) {
   expect chart.is_partial == (chart.reads.events + chart.likes.events < in_window.size)
   for (kind, board) in [(Kind.read, chart.reads), (Kind.like, chart.likes)] {
     check_ranking(board.top, title => times(in_window, kind, title))
-    expect (board.rising is none) == (chart.slice == 0)
+    expect (board.rising is none) == (chart.slice == 0 or chart.is_final)
     if board.rising is some(rising) {
       // Each slice of a chart that has risers has had all of its time.
       expect chart.period.to - chart.period.from == 10s * min(chart.slice + 1, 3)
