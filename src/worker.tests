@@ -2,7 +2,7 @@ import json
 import sim
 import ./helpers { check_losses }
 import ./messages { Backlog }
-import ./ranking { Ranking }
+import ./ranking { Place, Ranking }
 import ./tally { Event, Kind }
 
 with Messages = Backlog.new(), Log = system.FakeLog.new()
@@ -217,6 +217,39 @@ test "in a flood, a busy counter doesn't make another on its thread late" {
     )
 
     expect Published.all().map(((_, chart)) => chart.pending) == [0, 0]
+  }
+}
+
+// Sends a title each second to one counter with one slot, which is stuck on "a" for 10 s. Returns
+// the first chart.
+fn chart_after_backlog(titles: [Str]) -> Chart {
+  sim.set_max_delay(0ms)
+  with Published = Shelf {} {
+    _ = run(
+      Settings { ..usual, counters: 1, capacity: 1 },
+      () => 0,
+      step => {
+        _ = tasks.sleep(if step < titles.size { 1s } else { 12s })
+        step += 1
+        reads_of(try titles.get(step - 1))
+      },
+      (edit tally, batch) => {
+        if batch.bytes.contains(`"a"`) { _ = tasks.sleep(10s) }
+        tally.add_batch(batch)
+      },
+      chart => Published.add(0s, chart),
+    )
+
+    Published.all()[0].1
+  }
+}
+
+test "a counter that works off a backlog after the slice's end stays within its capacity" {
+  chart = simulate(only: [], () => chart_after_backlog(["a", "b", "c"]))
+  expect chart.slice == 0 and not chart.is_partial and chart.reads.events == 3
+  expect chart.reads.top == Ranking {
+    places: [Place { title: "c", low: 1, high: 3, lead: :too_close }],
+    others_at_most: 2,
   }
 }
 
