@@ -1,7 +1,10 @@
 # Notes
 
 ## Open questions about the spec
-None.
+- **May a counter have a second tally for a slice?** A batch that's read just before a slice's end can
+  reach a counter that has already handed in that slice. It then starts another tally, so the slice
+  keeps more than `--capacity` titles from that counter, though each tally is within it and every range
+  holds. We allow that. The alternative is for counters to wait for the reader, which can make them late.
 
 ## Rules that must always hold
 1. A title's true count is never outside the range that was published for it.

@@ -74,8 +74,8 @@ Each stage is proved by itself. The threads that carry work from one to the next
 **Counting** (src/tally.stet, src/summary.stet), taking the JSON library's word for what a line says:
 - Each line of a batch is accounted for once: as an event of its own kind and title, as a blank line
   or as a rejection. The rejection that's kept for the log is the first, with its line's number.
-- A counter never tracks more titles than its capacity, replaces only a smallest one, and has no error
-  above its number of events divided by its capacity. It tracks no title over 512 bytes.
+- A counter's tally never tracks more titles of a kind than its capacity, replaces only a smallest one,
+  and has no error above its number of events divided by its capacity. It tracks no title over 512 bytes.
 
 **Keeping the books** (src/window.stet, src/ledger.stet), for calls in any order:
 - Lines are admitted to one slice, which is still open, and the batch that's queued has that slice and
@@ -129,6 +129,7 @@ The worker panics if one of these fails, which only a bug could cause.
 - That the lost lines reach the log and the exit code. The log is compared with what the charts lack, in
   generated runs with late counters, slow publishers and stalls, and the total is tried on each ending.
 - That a log that nobody reads holds up neither the counting nor the charts.
+- That a counter puts a slice's backlog into one tally, even after the slice's end.
 - That only the final chart's newest slice can be cut short, so that risers are of whole slices.
 - That a final chart does come, after the end of the input, a failed read or a signal.
 - Which chart each run of a `--publish` program gets, and what happens when it fails.
