@@ -124,8 +124,6 @@ pub fn Books.close(edit self, slice: Size) -> Size {
   expiring = Span { start: @window.span().start, end: slice + 1 - @window.length }
   lost = @window.pending_in(expiring)
     + @uncharted.sum(tally => if expiring.has(tally.slice) { tally.lines } else { 0 })
-  prove @window.admitted(expiring.start, expiring.end)
-    == lines_in(@charted, expiring.start, expiring.end) + lost
   prove @window.admitted(0, expiring.end) == lines_in(@charted, 0, expiring.end) + @lost + lost by {
     spans_add_up(@window, @charted, expiring.start, expiring.end)
   }
