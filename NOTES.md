@@ -52,6 +52,7 @@
   the input ended with a failed read.
 - A file on standard input is read up to the size that it had at the start.
 - SIGINT, SIGTERM and SIGHUP stop the reading and drop an unfinished line. The worker then has 30 s to
-  publish the final chart, and ends by that signal. A further SIGINT ends it at once.
+  publish the final chart, and ends by that signal. A further SIGINT ends it at once. If it's ended
+  before the final chart is made, it logs no total, and doesn't report the lines that it still had.
 - A `--publish` program gets no arguments and no time limit. If it fails, that's logged, and it's run
   again with the next chart.
