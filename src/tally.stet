@@ -6,7 +6,7 @@ pub const max_line_bytes = 64 * 1024
 
 pub type Kind = read | like
 
-type Title = Text
+pub type Title = Text
   where not it.is_empty(), "can't be empty", it.size <= 512, "can't be over 512 bytes"
 
 pub data Event { kind: Kind, title: Title }

@@ -1,0 +1,41 @@
+// Events that say when they happened, as --event-time needs.
+import json { Json }
+import ./tally { Kind, Title, is_too_long, max_line_bytes }
+
+pub type EventTime = Moment where it >= Moment.epoch(), "can't be before 1970"
+
+pub data TimedEvent { kind: Kind, title: Title, at: EventTime }
+
+TimedEvent is Json
+
+pub type Line = event(TimedEvent) | blank | rejected(Text)
+
+// Claims take the JSON library's word for what a line says.
+fn decoded(line: [u8]) -> TimedEvent? {
+  json.decode_strict<TimedEvent>(line, ignores_unknown_names: true) catch _ { return none }
+}
+
+// `now` is the system's clock when the line was read.
+pub fn parse(line: [u8], now: Moment, lateness: Duration) -> Line {
+  claim (result is :blank) == (not is_too_long(line) and line.trim().is_empty())
+  claim if not is_too_long(line)
+      and not line.trim().is_empty()
+      and decoded(line) is some(event)
+      and 0 <= event.at.micros() <= now.micros() + lateness.micros() {
+    result is :event(accepted) and accepted == event
+  } else {
+    result is not :event(_)
+  }
+
+  if line.size > max_line_bytes { return :rejected("the line is too long") }
+  if line.trim().is_empty() { return :blank }
+  event = json.decode_strict<TimedEvent>(line, ignores_unknown_names: true) catch e {
+    return :rejected("{e}")
+  }
+
+  if event.at - now > lateness {
+    return :rejected("\"at\": can't be more than {lateness} ahead of the clock")
+  }
+
+  :event(event)
+}
