@@ -1,0 +1,155 @@
+// Decides, from the events' times and their order alone, which slice each one joins, when a slice
+// closes, and whether it gets a chart. Slices are numbered from 1970.
+import ./chart { Period }
+import ./schedule { SliceDuration }
+import ./tally { Event }
+import ./timed { EventTime, TimedEvent }
+import ./window { Length }
+
+pub type Delay = Duration where it >= 0s, "can't be negative"
+
+// Some events for a counter, under their slices.
+pub type Pile = Map<Int, List<Event>>
+
+pub type Timeline {
+  slice: SliceDuration,
+  length: Length,
+  pub readonly lateness: Delay,
+
+  // The slices before this one are closed.
+  pub readonly open: Size = 0,
+
+  // The slice after that of the latest event. It's 0 until there's an event.
+  pub readonly end: Size = 0,
+
+  // The slice of the first event, and the oldest that has kept one.
+  pub readonly first: Size = 0,
+  oldest: Size = 0,
+
+  // The slices that have kept an event, and that a later chart can cover.
+  in_reach: Set<Int> = Set(),
+
+  // The events that were kept since the last pile was taken.
+  pile: Pile = Map(),
+
+  // The slice of each event that was kept, which is the truth that the rest is judged by.
+  kept: ProofOnly<List<Size>> = proof_only([]),
+}
+  claim every slice: Int {
+    @in_reach.has(slice) == (@has_kept(slice) and slice > @open - @length)
+  }
+  claim every slice in @kept { @oldest <= slice < @end }
+  claim if @kept.is_empty() {
+    @end == 0
+  } else {
+    @first == @kept[0] and @has_kept(@oldest) and @has_kept(@end - 1)
+  }
+  claim every method {
+    @slice == old @slice and @length == old @length and @lateness == old @lateness
+  }
+  claim every method except [add] { @kept == old @kept }
+  claim every method except [close_next] { @open == old @open }
+
+spec fn Timeline.has_kept(self, slice: Int) -> Bool {
+  any each in @kept { each == slice }
+}
+
+// Whether a chart of this slice would have an event in its window.
+spec fn Timeline.has_events_for(self, charted: Int) -> Bool {
+  any slice in @kept { charted - @length < slice <= charted }
+}
+
+spec fn Timeline.piled(self, slice: Int) -> [Event] {
+  if @pile.get(slice) is some(events) { events } else { [] }
+}
+
+pub fn Timeline.new(slice: SliceDuration, length: Length, lateness: Delay) -> Timeline {
+  claim result.slice == slice and result.length == length and result.lateness == lateness
+  claim result.open == 0 and result.kept.is_empty() and result.pile.is_empty()
+
+  Timeline { slice, length, lateness }
+}
+
+// An event at this time closes the slices before the one that's returned.
+pub fn Timeline.open_at(self, at: EventTime) -> Size {
+  claim every slice: Size {
+    (slice < result) == (at.micros() >= (slice + 1) * @slice.micros() + @lateness.micros())
+  }
+
+  max(at.micros() - @lateness.micros(), 0) / @slice.micros()
+}
+
+// Puts the event on the pile. Returns false if it's lost instead, since no later chart can cover
+// its slice.
+pub fn Timeline.add(edit self, take event: TimedEvent) -> Bool {
+  spec own = (old event).at.micros() / (old @slice).micros()
+  claim result == (own > @open - @length)
+  claim @kept == if result { old @kept + [own] } else { old @kept }
+
+  // An event joins the slice that its own time names, and no other.
+  claim every slice: Int {
+    @piled(slice)
+      == if result and slice == own {
+        (old self).piled(slice) + [Event { kind: (old event).kind, title: (old event).title }]
+      } else {
+        (old self).piled(slice)
+      }
+  }
+
+  slice: Size = event.at.micros() / @slice.micros()
+  if slice <= @open - @length { return false }
+  if @end == 0 {
+    @first = slice
+    @oldest = slice
+  }
+
+  @oldest = min(@oldest, slice)
+  @end = max(@end, slice + 1)
+  @in_reach.add(slice)
+  @kept = proof_only(@kept + [slice])
+  @pile.get_or_insert(slice, []).push(Event { kind: event.kind, title: take event.title })
+  true
+}
+
+pub fn Timeline.take_pile(edit self) -> Pile {
+  claim identical(result, old @pile) and @pile.is_empty()
+
+  replace(edit @pile, Map())
+}
+
+// Closes the slices before `limit`, but stops after the first that gets a chart, and returns it.
+// The empty ones are passed in one step, since there may be billions.
+pub fn Timeline.close_next(edit self, limit: Size) -> Size? {
+  claim match result {
+    some(charted) =>
+      old @open <= charted < limit and @open == charted + 1 and @has_events_for(charted)
+    none => @open == max(old @open, limit)
+  }
+
+  claim every closed in old @open..@open { result == closed or not @has_events_for(closed) }
+
+  // No event that was kept goes out of reach without a chart that covers it.
+  claim every slice in @kept {
+    if old @open - @length < slice <= @open - @length {
+      result is some(charted) and charted - @length < slice <= charted
+    }
+  }
+
+  if limit <= @open { return none }
+  next: Size = max(@in_reach.keys().min() else limit, @open)
+  prove every slice in @in_reach { next <= max(slice, @open) }
+  prove every slice in @kept { slice <= @open - @length or @in_reach.has(slice) }
+  open = min(next + 1, limit)
+  expired = open - @length
+  @in_reach.retain(slice => slice > expired)
+  @open = open
+  if next < limit { next } else { none }
+}
+
+// The time that a chart of this slice covers.
+pub fn Timeline.period(self, charted: Size) -> Period {
+  Period {
+    from: Moment.epoch() + @slice * max(charted + 1 - @length, @oldest),
+    to: Moment.epoch() + @slice * (charted + 1),
+  }
+}
