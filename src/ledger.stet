@@ -8,7 +8,7 @@ import ./window { Admission, Length, Span, Window, lines_in }
 pub const progress = tasks.Notify.new()
 
 pub type Books {
-  window: Window,
+  pub readonly window: Window,
 
   // The newest slice in which lines were admitted or the input ended.
   newest_slice: Size = 0,
@@ -38,9 +38,9 @@ pub type Books {
   claim every method except [snapshot] { identical(@charted, old @charted) }
   claim every method except [close] { @lost == old @lost }
   claim every admission in @window.admissions { admission.slice <= @newest_slice }
-  claim every method except [admit, end_input] { @newest_slice == old @newest_slice }
+  claim every method except [admit, admit_to, end_input] { @newest_slice == old @newest_slice }
   claim every method except [end_input] { @has_input_ended == old @has_input_ended }
-  claim every method except [admit] { @window.admissions == old @window.admissions }
+  claim every method except [admit, admit_to] { @window.admissions == old @window.admissions }
   claim every method except [close] { @window.open == old @window.open }
   claim every method except [hand_in] { @rejected == old @rejected }
   // A slice is closed early once it's known to be the last, so nothing may undo that.
@@ -92,6 +92,14 @@ pub fn Books.admit(edit self, by_clock: Size, lines: Size) -> Size {
   slice = @window.admit(by_clock, lines)
   @newest_slice = max(@newest_slice, slice)
   slice
+}
+
+pub fn Books.admit_to(edit self, slice: Size, lines: Size) {
+  require not @has_input_ended
+  claim @window.admissions == old @window.admissions + [Admission { slice, lines }]
+
+  @window.admit_to(slice, lines)
+  @newest_slice = max(@newest_slice, slice)
 }
 
 pub fn Books.hand_in(edit self, take tally: Frozen<Tally>) {
@@ -170,6 +178,15 @@ pub fn Books.snapshot(edit self) -> Snapshot {
   claim if result.is_final {
     @window.admitted(0, @window.open) == lines_in(@charted, 0, @window.open) + @lost
   } by {
+    spans_add_up(@window, @charted, @window.open - @window.length, @window.open)
+  }
+
+  // A caller that stops at any other chart also loses that chart's pending lines, and no others of
+  // the closed slices.
+  claim @window.admitted(0, @window.open)
+      == lines_in(@charted, 0, @window.open)
+        + @lost
+        + result.window.owed(@window.open - @window.length, @window.open) by {
     spans_add_up(@window, @charted, @window.open - @window.length, @window.open)
   }
 

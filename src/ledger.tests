@@ -1,4 +1,4 @@
-import ./tally { Batch }
+import ./tally { Batch, Event }
 
 // Admits one line that isn't an event, and returns the tally that a counter would hand in.
 fn Books.admit_bad_line(edit self, by_clock: Size) -> Frozen<Tally> {
@@ -44,4 +44,17 @@ test "lines of an expired slice don't hold up the final chart, but their rejecti
   expect books.snapshot().is_final
   books.hand_in(late)
   expect books.rejected_lines() == 1 and books.snapshot().window.tallies.is_empty()
+}
+
+test "a straggler joins its closed slice, and is lost if no later chart counts it" {
+  is_in_time = each(true, false)
+  var books = Books.new(2), tally = Tally.new(5, 9)
+  expect books.close(5) == 0 and books.snapshot().window.tallies.is_empty()
+  books.admit_to(5, 2)
+  tally.add_events([Event { kind: :read, title: "a" }, Event { kind: :like, title: "a" }])
+  expect books.close(6) == 0 and not books.is_complete()
+  if is_in_time { books.hand_in(Frozen.of(tally)) }
+  window = books.snapshot().window
+  expect window.counts(:like, Span { start: 5, end: 6 }).total == if is_in_time { 1 } else { 0 }
+  expect books.close(7) == if is_in_time { 0 } else { 2 }
 }

@@ -61,6 +61,10 @@ spec fn title_in(line: [u8], kind: Kind) -> [Text] {
   if event_in(line) is some(event) and event.kind == kind { [event.title] } else { [] }
 }
 
+spec fn titles_of(events: [Event], kind: Kind) -> [Text] {
+  events.filter(event => event.kind == kind).map(event => event.title)
+}
+
 pub fn Tally.new(slice: Size, capacity: Capacity) -> Tally {
   claim result.slice == slice and result.lines == 0 and result.reads.capacity == capacity
 
@@ -126,6 +130,19 @@ fn Tally.add_line(edit self, line_number: Size, line: [u8]) {
   }
 
   @add_event(event)
+}
+
+pub fn Tally.add_events(edit self, events: [Event]) {
+  claim @lines == old @lines + events.size
+  claim @reads.events == old @reads.events + titles_of(events, :read)
+  claim @likes.events == old @likes.events + titles_of(events, :like)
+
+  for at, event in events {
+    invariant @reads.events == old @reads.events + titles_of(events[..at], :read)
+    invariant @likes.events == old @likes.events + titles_of(events[..at], :like)
+
+    @add_event(event)
+  }
 }
 
 pub fn Tally.add_event(edit self, event: Event) {

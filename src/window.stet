@@ -18,7 +18,7 @@ pub type Window {
   // How many closed slices a chart covers.
   pub readonly length: Length,
 
-  // The slices before this one are closed, and take no more lines.
+  // The slices before this one are closed, and take no more lines but stragglers.
   pub readonly open: Size = 0,
 
   // By slice, the lines that have been admitted and aren't in a tally here yet.
@@ -41,7 +41,7 @@ pub type Window {
     }
   }
   claim every method { @length == old @length }
-  claim every method except [admit] { @admissions == old @admissions }
+  claim every method except [admit, admit_to] { @admissions == old @admissions }
 
 // How many events of this kind the title has in the tallies of slices `start` to `end - 1`.
 pub spec fn true_count(
@@ -127,9 +127,18 @@ pub fn Window.admit(edit self, by_clock: Size, lines: Size) -> Size {
   claim identical(self, Window { ..old self, pending: @pending, admissions: @admissions })
 
   slice = max(by_clock, @open)
+  @admit_to(slice, lines)
+  slice
+}
+
+// Records lines that name their own slice, which may have closed.
+pub fn Window.admit_to(edit self, slice: Size, lines: Size) {
+  require lines > 0, slice >= @open - @length
+  claim @admissions == old @admissions + [Admission { slice, lines }]
+  claim identical(self, Window { ..old self, pending: @pending, admissions: @admissions })
+
   @pending.get_or_insert(slice, 0) += lines
   @admissions = proof_only(@admissions + [Admission { slice, lines }])
-  slice
 }
 
 // Takes a counter's tally, however late it is, unless its slice has expired.
