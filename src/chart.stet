@@ -4,8 +4,9 @@ import ./ranking { MaxPlaces, Ranking }
 import ./tally { Kind }
 import ./window { Length, Span, Window, true_count, true_total }
 
-// Risers compare the newest `rise_slices` with as many slices before them.
-pub data Rules { max_places: MaxPlaces, rise_slices: Length }
+// Risers compare the newest `rise_slices` with as many slices before them. The input may lack
+// events of the slices before `first_whole_slice`.
+pub data Rules { max_places: MaxPlaces, rise_slices: Length, first_whole_slice: Size = 0 }
 
 pub data Period { from: Moment, to: Moment }
 
@@ -66,12 +67,13 @@ fn board(window: Window, rules: Rules, kind: Kind, is_final: Bool) -> Board {
   Board { events: counts.total, top, rising }
 }
 
-// Both periods have to be in the window, and after the worker's start. Otherwise the earlier one
+// Both periods have to be in the window, and after the input's start. Otherwise the earlier one
 // would look empty, and every title would seem to rise.
 fn risers(window: Window, rules: Rules, kind: Kind) -> Ranking? {
   claim are_true_risers(result, window, rules, kind)
 
-  if rules.rise_slices > min(window.open, window.length) / 2 { return none }
+  whole_slices = min(window.open - rules.first_whole_slice, window.length)
+  if rules.rise_slices > whole_slices / 2 { return none }
   after = Span { start: window.open - rules.rise_slices, end: window.open }
   before = Span { start: after.start - rules.rise_slices, end: after.start }
   ranking.rising(window.counts(kind, before), window.counts(kind, after), rules.max_places)
@@ -116,7 +118,8 @@ spec fn is_top_tight(top: Ranking, window: Window, rules: Rules, kind: Kind) -> 
 }
 
 spec fn are_true_risers(listed: Ranking?, window: Window, rules: Rules, kind: Kind) -> Bool {
-  has_both_periods = 2 * rules.rise_slices <= min(window.open, window.length)
+  start = window.open - 2 * rules.rise_slices
+  has_both_periods = start >= window.open - window.length and start >= rules.first_whole_slice
   rising = listed else return not has_both_periods
   has_both_periods
     and are_gains_true(rising, window, rules, kind)

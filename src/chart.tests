@@ -60,3 +60,12 @@ test "there are no risers without two periods to compare" {
   window.close(last)
   expect chart_of(window).reads.rising is none
 }
+
+test "there are no risers until both periods are of whole slices" {
+  (last, has_risers) = each((3, false), (5, false), (6, false), (7, false), (8, true))
+  var window = Window.new(9)
+  window.close(last)
+  rules = Rules { max_places: 2, rise_slices: 2, first_whole_slice: 5 }
+  chart = Chart.of(window, rules, Period { from: Moment.epoch(), to: Moment.epoch() })
+  expect (chart.reads.rising is not none) == has_risers
+}
