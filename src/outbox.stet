@@ -6,7 +6,7 @@ const changed = tasks.Notify.new()
 
 pub type Newest { chart: Chart? = none, is_closed: Bool = false }
 
-pub locked port Outbox = Newest { offer, close, next }
+pub locked port Outbox = Newest { offer, close, next, has_room }
 
 pub fn Newest.new() -> Newest { Newest {} }
 
@@ -36,11 +36,29 @@ pub fn Newest.next(edit self) -> tasks.Next<Chart>? {
     if @is_closed { result is some(:done) } else { result is none }
   }
 
-  if @chart.take() is some(chart) { return :ok(chart) }
+  if @chart.take() is some(chart) {
+    changed.wake_all()
+    return :ok(chart)
+  }
+
   if @is_closed { :done } else { none }
 }
 
+pub fn Newest.has_room(self) -> Bool {
+  claim result == (@chart is none or @is_closed)
+
+  @chart is none or @is_closed
+}
+
+// Waits until an offer would drop no chart, or the publisher has failed.
+pub fn wait_for_room() { _ = changed.wait_until(forever, () => Outbox.has_room()) }
+
 // Passes each chart that it finds to `publish`, until the outbox is closed and empty.
 pub fn deliver<E>(publish: fn(Chart) fails E) {
-  while changed.wait_for_item(() => Outbox.next()) is :ok(:ok(chart)) { publish(chart) }
+  while changed.wait_for_item(() => Outbox.next()) is :ok(:ok(chart)) {
+    publish(chart) catch e {
+      Outbox.close()  // Nobody may be left waiting for room.
+      fail e
+    }
+  }
 }
