@@ -185,10 +185,7 @@ fn run_chart_maker(settings: Settings, schedule: Schedule) {
 
     // After a stall, the charts that are already out of date aren't made.
     slice = max(slice, schedule.slice_at(Clock.monotonic()) - 1)
-    lost = Ledger.close(slice)
-    if lost > 0 {
-      Messages.add("lines that expired before any chart counted them: {lost}")
-    }
+    messages.add_losses(Ledger.close(slice))
 
     deadline = schedule.end_of(slice) + settings.grace
     _ = progress.wait_until(time_until(deadline), () => Ledger.is_complete())
@@ -201,8 +198,7 @@ fn run_chart_maker(settings: Settings, schedule: Schedule) {
   }
 
   // This is logged here so that a stage that has failed or is stuck can't keep it from the log.
-  lost_in_all = Ledger.lost_lines()
-  if lost_in_all > 0 { Messages.add("lines lost in all: {lost_in_all}") }
+  messages.add_total_lost(Ledger.lost_lines())
   Outbox.close()
 }
 
