@@ -63,25 +63,41 @@ pub fn run<S: Owned, E: Copy>(
   claim never uses Ledger.close except [run_chart_maker]
 
   schedule = Schedule { started: Clock.monotonic(), started_on: Clock.now(), slice: settings.slice }
-
-  // Counters share threads once there's one for each core, since more would fight over the queue.
-  threads = min(settings.counters, min(cores.count(), max_counter_threads))
   with Batches = queue.Queue<Batch>.new(2 * settings.counters),
       Ledger = Books.new(settings.length),
       Outbox = Newest.new() {
-    cores.each(4 + threads, stage => match stage {
-      0 => run_reader(schedule, open, read)
-      1 => tasks.uncanceled(forever, () => run_chart_maker(settings, schedule))
-      2 => tasks.uncanceled(forever, () => run_publisher(publish))
-      3 => tasks.uncanceled(forever, () => messages.deliver())
-      else => tasks.uncanceled(forever, () => {
-        share = (settings.counters - (stage - 4)).ceil_div(threads)
-        tasks.each_index(share, _ => run_counter(settings.capacity, schedule, count))
-      })
-    })
+    run_stages(
+      settings.counters,
+      () => run_reader(schedule, open, read),
+      () => run_counter(settings.capacity, schedule, count),
+      () => run_chart_maker(settings, schedule),
+      publish,
+    )
 
     Totals { rejected: Ledger.rejected_lines(), lost: Ledger.lost_lines() }
   }
+}
+
+// Gives each stage its thread, and returns when all have ended.
+pub fn run_stages<E: Copy>(
+  counters: CounterCount,
+  reader: concurrent fn() fails E,
+  counter: concurrent fn(),
+  chart_maker: concurrent fn(),
+  publish: concurrent fn(Chart) fails E,
+) {
+  // Counters share threads once there's one for each core, since more would fight over the queue.
+  threads = min(counters, min(cores.count(), max_counter_threads))
+  cores.each(4 + threads, stage => match stage {
+    0 => reader()
+    1 => tasks.uncanceled(forever, () => chart_maker())
+    2 => tasks.uncanceled(forever, () => run_publisher(publish))
+    3 => tasks.uncanceled(forever, () => messages.deliver())
+    else => tasks.uncanceled(forever, () => {
+      share = (counters - (stage - 4)).ceil_div(threads)
+      tasks.each_index(share, _ => counter())
+    })
+  })
 }
 
 fn run_reader<S: Owned, E>(
