@@ -232,4 +232,4 @@ fn run_publisher<E>(publish: fn(Chart) fails E) {
   Messages.close()
 }
 
-fn time_until(deadline: MonotonicTime) -> Duration { max(deadline - Clock.monotonic(), 0s) }
+pub fn time_until(deadline: MonotonicTime) -> Duration { max(deadline - Clock.monotonic(), 0s) }

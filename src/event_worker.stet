@@ -1,0 +1,198 @@
+// The worker's stages with --event-time:
+//
+//   reader -> queue of piles -> counters -> drafts -> reader -> queue of orders -> chart maker
+//
+// From there the charts go through the outbox, as in src/worker.stet. The reader parses the lines
+// itself, since it can't tell otherwise which one closes a slice. It goes no further than that line
+// until it has what the chart needs, so no later event can get into the chart.
+import queue
+import tasks
+import ./chart { Chart, Period, Rules }
+import ./drafts { Drafts, Rack }
+import ./ledger { Books }
+import ./lines { Lines }
+import ./messages
+import ./mishaps { Mishaps, Record }
+import ./outbox { Newest, Outbox }
+import ./summary { Capacity }
+import ./tally { Event, Rejection, Tally }
+import ./timed
+import ./timeline { Delay, Pile, Timeline }
+import ./window { Window }
+import ./worker { Settings, Totals, time_until }
+
+pub data EventSettings {
+  lateness: Delay,
+
+  // Whether a slow publisher slows the worker down, instead of getting only the newest chart.
+  publishes_every_chart: Bool,
+}
+
+// All that a chart is made from.
+data Order { window: Window, rules: Rules, period: Period, is_final: Bool }
+
+locked port Piles = queue.Queue<Pile> { handle }
+
+locked port Orders = queue.Queue<Order> { handle }
+
+fn piles(take request: queue.Request<Pile>) -> queue.Response<Pile> { Piles.handle(request) }
+
+fn orders(take request: queue.Request<Order>) -> queue.Response<Order> { Orders.handle(request) }
+
+// Like `worker.run`, except that `count` gets events that are already parsed, all of one slice.
+pub fn run<S: Owned, E: Copy>(
+  settings: Settings,
+  event_settings: EventSettings,
+  open: concurrent fn() -> S fails E,
+  read: concurrent fn(edit S) -> Lines? fails E,
+  count: concurrent fn(edit Tally, [Event]),
+  publish: concurrent fn(Chart) fails E,
+) -> Totals {
+  // Each of these blocks its thread for as long as nobody reads what it writes.
+  claim never uses Log except [messages.deliver]
+  claim never uses Stderr
+  claim never uses Console except [publish]
+
+  with Piles = queue.Queue<Pile>.new(2 * settings.counters),
+      Orders = queue.Queue<Order>.new(1),
+      Drafts = Rack.new(),
+      Mishaps = Record.new(),
+      Outbox = Newest.new() {
+    worker.run_stages(
+      settings.counters,
+      () => tasks.cancel_when(
+        () => run_reader(settings, event_settings.lateness, open, read),
+        () => mishaps.keep_logging(settings.slice),
+      ),
+      () => run_counter(settings.capacity, count),
+      () => run_chart_maker(event_settings.publishes_every_chart),
+      publish,
+    )
+
+    Totals { rejected: Mishaps.rejected_lines(), lost: Mishaps.lost_lines() }
+  }
+}
+
+type Reader { settings: Settings, timeline: Timeline, books: Books }
+
+fn run_reader<S: Owned, E>(
+  settings: Settings,
+  lateness: Delay,
+  open: fn() -> S fails E,
+  read: fn(edit S) -> Lines? fails E,
+) {
+  var reader = Reader {
+    settings,
+    timeline: Timeline.new(settings.slice, settings.length, lateness),
+    books: Books.new(settings.length),
+  }
+
+  // A cancel stops only the reading, so it drops no line that was read.
+  {
+    var source = open()
+    while read(edit source) is some(lines) {
+      tasks.uncanceled(forever, () => reader.add_lines(lines))
+    }
+  } catch e {
+    tasks.uncanceled(forever, () => reader.end_input())
+    fail e
+  }
+
+  tasks.uncanceled(forever, () => reader.end_input())
+}
+
+fn Reader.add_lines(edit self, lines: Lines) {
+  now = Clock.now()
+  var line_number = lines.first
+  for line in lines.bytes.split('\n') {
+    match take timed.parse(line, now, @timeline.lateness) {
+      :blank => {}
+      :rejected(reason) => Mishaps.reject(Rejection { line: line_number, reason })
+      :event(event) => {
+        limit = @timeline.open_at(event.at)
+        if limit > @timeline.open { @close_before(limit) }
+        if not @timeline.add(event) { Mishaps.lose(1) }
+      }
+    }
+
+    line_number += 1
+  }
+
+  send(@admit_pile())
+}
+
+fn Reader.admit_pile(edit self) -> Pile {
+  pile = @timeline.take_pile()
+  for slice, events in pile { @books.admit_to(slice, events.size) }
+  pile
+}
+
+// Waits while the queue is full, so a flood slows the sender down and loses nothing.
+fn send(take pile: Pile) {
+  if pile.is_empty() { return }
+  if not queue.put(piles, pile) { panic("the queue is open until the input ends") }
+}
+
+fn Reader.close_before(edit self, limit: Size) {
+  pile = @admit_pile()
+
+  // Late counters may have filled the queue, which mustn't hold up the charts.
+  _ = tasks.all(() => @order_charts(limit, has_input_ended: false), () => send(pile))
+}
+
+fn Reader.end_input(edit self) {
+  queue.close(piles)
+  mishaps.log_rejections()
+  @order_charts(@timeline.end, has_input_ended: true)
+  queue.close(orders)
+}
+
+// Closes the slices before `limit`. Waits while the chart maker is behind.
+fn Reader.order_charts(edit self, limit: Size, has_input_ended: Bool) {
+  closed_at = Clock.monotonic()
+  while @timeline.close_next(limit) is some(slice) {
+    // One line may close thousands of slices, and this thread has other tasks.
+    _ = tasks.yield_now()
+    is_final = has_input_ended and slice == limit - 1
+    patience = if is_final { @settings.slice * @settings.length } else { @settings.grace }
+    Mishaps.lose(@books.close(slice))
+    window = @collect(closed_at + patience)
+    if is_final { Mishaps.lose(window.pending_in(window.span())) }
+
+    // These come first, so that a publisher that's stuck can't keep them from the log.
+    mishaps.log_losses()
+    if is_final { messages.add_total_lost(Mishaps.lost_lines()) }
+
+    rules = Rules { ..@settings.rules, first_whole_slice: @timeline.first + 1 }
+    order = Order { window, rules, period: @timeline.period(slice), is_final }
+    if not queue.put(orders, order) { panic("the queue is open until the last order") }
+  }
+}
+
+// Returns the window once the counters have counted all of its events, or at the deadline.
+fn Reader.collect(edit self, deadline: MonotonicTime) -> Window {
+  span = @books.window.span()
+  drafts.wait_for(span, @books.window.pending_in(span), time_until(deadline))
+  for tally in take Drafts.take_before(span.end) { @books.hand_in(Frozen.of(tally)) }
+  @books.snapshot().window
+}
+
+fn run_counter(capacity: Capacity, count: fn(edit Tally, [Event])) {
+  while queue.pop(piles) is :ok(pile) {
+    for slice, events in pile {
+      var tally = Drafts.take_out(slice) else Tally.new(slice, capacity)
+      count(edit tally, events)
+      Drafts.put_back(tally)
+    }
+  }
+}
+
+fn run_chart_maker(publishes_every_chart: Bool) {
+  while queue.pop(orders) is :ok(order) {
+    chart = Chart.of(order.window, order.rules, order.period, order.is_final)
+    if publishes_every_chart { outbox.wait_for_room() }
+    Outbox.offer(chart)
+  }
+
+  Outbox.close()
+}
