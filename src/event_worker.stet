@@ -137,7 +137,7 @@ fn Reader.close_before(edit self, limit: Size) {
   pile = @admit_pile()
 
   // Late counters may have filled the queue, which mustn't hold up the charts.
-  _ = tasks.all(() => @order_charts(limit, has_input_ended: false), () => send(pile))
+  _ = tasks.all(() => @order_charts(limit, has_input_ended: false), () => send(copy pile))
 }
 
 fn Reader.end_input(edit self) {

@@ -5,20 +5,21 @@ import cli
 import sockets
 import system
 import tasks
-import ./chart { Rules }
+import ./chart { Chart, Rules }
+import ./event_worker { EventSettings }
 import ./input { Input }
+import ./lines { Lines }
 import ./messages { Backlog, Messages }
 import ./publisher
 import ./ranking { MaxPlaces }
 import ./schedule { SliceDuration }
 import ./summary { Capacity }
 import ./tally { Tally }
+import ./timeline { Delay }
 import ./window { Length }
 import ./worker { CounterCount, Settings, Totals }
 
 const time_to_stop = 30s
-
-type Grace = Duration where it >= 0s, "can't be negative"
 
 // Turns reads and likes on standard input, such as {"kind":"read","title":"..."}, into rolling
 // charts. Each event and each chart is a line of JSON.
@@ -28,12 +29,17 @@ data Options {
   slice: SliceDuration = 10s,  // the length of a time slice
   window: Length = 60,  // how many slices a chart covers
   rise: Length?,  // how many slices risers are measured over (a tenth of the window)
-  grace: Grace?,  // how long a chart waits for late counters (a fifth of a slice)
+  grace: Delay?,  // how long a chart waits for late counters (a fifth of a slice)
   top: MaxPlaces = 10,  // how many places to list
   publish: cli.Setting?,  // run this with each chart as its input, instead of printing the chart
+  event_time: Bool,  // put each event in the slice of its own "at" time
+  // how long a slice stays open after its end, in event time (a fifth of a slice)
+  lateness: Delay?,
 }
   where rise is none or (rise else 0) <= window / 2, "--rise can't be more than half of --window",
-    grace is none or (grace else 0s) < slice, "--grace has to be shorter than --slice"
+    grace is none or (grace else 0s) < slice, "--grace has to be shorter than --slice",
+    lateness is none or event_time, "--lateness needs --event-time",
+    (lateness else 0s) <= slice * window, "--lateness can't be longer than the window"
 
 Options is cli.Cli { publish as "--publish PROGRAM" }
 
@@ -46,6 +52,10 @@ fn Options.settings(self) -> Settings {
     grace: @grace else @slice / 5,
     rules: Rules { max_places: @top, rise_slices: @rise else @window.ceil_div(10) },
   }
+}
+
+fn Options.event_settings(self) -> EventSettings {
+  EventSettings { lateness: @lateness else @slice / 5, publishes_every_chart: @publish is none }
 }
 
 // Several stages may fail, in any order, so each reports for itself and the worst gives the code.
@@ -72,23 +82,43 @@ fn run(options: Options) -> u8 {
   }
 }
 
-fn run_worker(options: Options) {
-  Totals { rejected, lost } = worker.run(
-    options.settings(),
-    () => Input.open(),
-    input => input.next() catch e {
-      report(2, "can't read events: {e}")
-      fail AlreadyReported {}
-    },
-    Tally.add_batch,
-    chart => publisher.publish(chart, options.publish?.setting()) catch e {
-      report(3, "can't publish a chart: {system.unquoted_line(e.reason)}")
-      fail AlreadyReported {}
-    },
-  ) catch AlreadyReported(_) {
-    return
+fn read_lines(edit input: Input) -> Lines? {
+  input.next() catch e {
+    report(2, "can't read events: {e}")
+    fail AlreadyReported {}
   }
+}
 
+fn publish(chart: Chart, options: Options) {
+  publisher.publish(chart, options.publish?.setting()) catch e {
+    report(3, "can't publish a chart: {system.unquoted_line(e.reason)}")
+    fail AlreadyReported {}
+  }
+}
+
+fn count_input(options: Options) -> Totals {
+  if options.event_time {
+    event_worker.run(
+      options.settings(),
+      options.event_settings(),
+      () => Input.open(),
+      read_lines,
+      Tally.add_events,
+      chart => publish(chart, options),
+    )
+  } else {
+    worker.run(
+      options.settings(),
+      () => Input.open(),
+      read_lines,
+      Tally.add_batch,
+      chart => publish(chart, options),
+    )
+  }
+}
+
+fn run_worker(options: Options) {
+  Totals { rejected, lost } = count_input(options) catch AlreadyReported(_) { return }
   if rejected > 0 { report(1, "lines rejected in all: {rejected}") }
   if lost > 0 { ExitCode.raise_to(1) }  // The worker has logged them.
 }

@@ -4,7 +4,7 @@ import json
 import tasks
 import unix { SignalKind }
 import server/scenarios { CommandResult, HostProcess, run_command, start_command }
-import ./chart { Chart }
+import ./chart { Board, Chart }
 import ./helpers { check_losses }
 import ./ranking { Place, Ranking }
 
@@ -432,10 +432,12 @@ test "each thing that went wrong is logged, whatever else did" with scenarios {
   })
 }
 
-fn settings_for(arguments: Str) -> Settings {
+fn options_for(arguments: Str) -> Options {
   words: List<Text> = arguments.words().map(word => copy word)
-  with Env = system.FakeEnv { arguments: words } { cli.read<Options>("trending").settings() }
+  with Env = system.FakeEnv { arguments: words } { cli.read<Options>("trending") }
 }
+
+fn settings_for(arguments: Str) -> Settings { options_for(arguments).settings() }
 
 test "the defaults are those in README.md" {
   expect settings_for("") == Settings {
@@ -456,6 +458,12 @@ test "--rise is a tenth of the window by default, rounded up" {
 test "--grace is a fifth of a slice by default" {
   (slice, grace) = each(("1ms", 200us), ("1s", 200ms), ("1h", 12m))
   expect settings_for("--slice {slice}").grace == grace
+}
+
+test "--lateness is a fifth of a slice by default, and may be from 0 to the window's duration" {
+  (arguments, lateness) =
+    each(("", 2s), ("--slice 1h", 12m), ("--lateness 0s", 0s), ("--window 2 --lateness 20s", 20s))
+  expect options_for("--event-time {arguments}").event_settings().lateness == lateness
 }
 
 test "each option sets its own setting" {
@@ -503,11 +511,170 @@ test "a wrong option is refused" with scenarios {
     ("--slice 1s --grace 1s", "shorter than"),
     ("--rise 0", "--rise"),
     ("--grace=-1s", "--grace"),
+    ("--lateness 1s", "needs --event-time"),
+    ("--event-time --lateness=-1s", "--lateness"),
+    ("--event-time --window 2 --lateness 21s", "--lateness"),
   )
   with_tool(() => {
     ran = run_command(arguments)
     expect ran == CommandResult { exit_code: 2, stderr: ran.stderr }
       and ran.stderr.contains(message)
+  })
+}
+
+test "without --event-time, an event's time is ignored" with scenarios {
+  with_tool(() => {
+    ran = run_command("", input: `{"kind":"read","title":"a","at":"soon"}`)
+    expect ran.exit_code == 0 and charts_in(ran.stdout).map(chart => chart.reads.events) == [1]
+  })
+}
+
+fn event_at(title: Str, at: Str, kind: Str = "read") -> Text {
+  "\{\"kind\":\"{kind}\",\"title\":\"{title}\",\"at\":\"{at}\"}\n"
+}
+
+// The word "a@05" is a read of "a" at 5 s after midnight in Korea, which begins slice 177229080.
+fn reads_at(words: Str) -> Text {
+  words.words()
+    .map(word => {
+      (title, some(seconds)) = word.cut('@') else panic("a read has a time")
+      event_at(title, "2026-03-01T00:00:{seconds}+09:00")
+    })
+    .join("")
+}
+
+const midnight = Moment.from_seconds(1_772_290_800)
+
+fn describe_ranking(ranking: Ranking) -> Text {
+  places = ranking.places.map(place => {
+    expect place.low == place.high
+    "{place.title} {place.low}{if place.lead is :certain { "" } else { "?" }}, "
+  })
+
+  "[{places.join("")}others {ranking.others_at_most}]"
+}
+
+fn describe_board(board: Board) -> Text {
+  rising = board.rising.map(ranking => " rising {describe_ranking(ranking)}") else ""
+  "{board.events} {describe_ranking(board.top)}{rising}"
+}
+
+// Gives all that the charts say, with slices and seconds counted from that midnight, a "?" for a
+// lead that's too close, and nothing for empty likes. Only the last may be final, and none partial.
+fn describe(output: Str) -> List<Text> {
+  charts = charts_in(output)
+  List.filled_by(charts.size, at => {
+    chart = charts[at]
+    expect chart.is_final == (at == charts.size - 1) and not chart.is_partial and chart.pending == 0
+    likes = "; likes {describe_board(chart.likes)}".trim_suffix("; likes 0 [others 0]")
+    period = "{chart.period.from - midnight} to {chart.period.to - midnight}"
+    "#{chart.slice - 177_229_080}, {period}: {describe_board(chart.reads)}{likes}"
+  })
+}
+
+test "with --event-time, slices begin at midnight, in whatever zone it's written" with scenarios {
+  with_tool(() => {
+    input = event_at("달빛 11화", "2026-02-28T23:59:55+09:00")
+      + event_at("달빛 11화", "2026-02-28T14:59:59.999999Z")
+      + event_at("달빛 12화", "2026-03-01T00:00:00+09:00")
+      + event_at("달빛 12화", "2026-02-28T15:00:04Z", "like")
+      + event_at("달빛 12화", "2026-03-01T00:00:10+09:00")
+    ran = run_command("--event-time --window 2", input: input)
+    expect ran.exit_code == 0 and ran.stderr == ""
+    expect ran.stdout.starts_with(
+      `{"slice":177229079,"period":{"from":"2026-02-28T14:59:50.000Z",`
+        + `"to":"2026-02-28T15:00:00.000Z"},"final":false,"partial":false,"pending":0,`
+    )
+    expect describe(ran.stdout) == [
+      "#-1, -10s to 0s: 2 [달빛 11화 2, others 0]",
+      "#0, -10s to 10s: 3 [달빛 11화 2, 달빛 12화 1, others 0]; likes 1 [달빛 12화 1, others 0]",
+      "#1, 0s to 20s: 2 [달빛 12화 2, others 0]; likes 1 [달빛 12화 1, others 0]",
+    ]
+  })
+}
+
+test "a straggler joins its slice in later charts, and can make their period longer"
+    with scenarios {
+  with_tool(() => {
+    input = reads_at("a@05 b@11.999 a@09 b@12 a@08") + event_at("c", "2026-02-28T23:59:59+09:00")
+    ran = run_command("--event-time --window 3", input: input)
+    expect ran.exit_code == 0
+      and describe(ran.stdout)
+        == ["#0, 0s to 10s: 2 [a 2, others 0]", "#1, -10s to 20s: 6 [a 3, b 2, c 1, others 0]"]
+  })
+}
+
+test "a straggler that no later chart can cover is lost" with scenarios {
+  with_tool(() => {
+    input = reads_at("a@01 b@20 c@09.999 d@10")
+    ran = run_command("--event-time --window 2 --lateness 0s", input: input)
+    expect describe(ran.stdout) == [
+      "#0, 0s to 10s: 1 [a 1, others 0]",
+      "#1, 0s to 20s: 1 [a 1, others 0]",
+      "#2, 10s to 30s: 2 [b 1?, d 1, others 0]",
+    ]
+    expect ran.exit_code == 1
+      and ran.stderr.lines() == [
+        "trending: lines that expired before any chart counted them: 1",
+        "trending: lines lost in all: 1",
+      ]
+  })
+}
+
+test "there are no risers until both periods lie after the first event's slice" with scenarios {
+  with_tool(() => {
+    input = reads_at("a@09 a@13 a@14 b@15 a@23 b@24 b@25 b@26 c@27 a@30")
+    ran = run_command("--event-time --window 4 --rise 1 --top 1", input: input)
+    expect ran.exit_code == 0
+      and describe(ran.stdout) == [
+        "#0, 0s to 10s: 1 [a 1, others 0]",
+        "#1, 0s to 20s: 4 [a 3, others 1]",
+        "#2, 0s to 30s: 9 [a 4?, others 4] rising [b 2, others 1]; likes 0 [others 0] rising [others 0]",
+        "#3, 0s to 40s: 10 [a 5, others 4]",
+      ]
+  })
+}
+
+test "slices with an empty window get no chart, even 56 years of them" with scenarios {
+  with_tool(() => {
+    input = event_at("a", "1970-01-01T00:00:00Z") + reads_at("b@00")
+    ran = run_command("--event-time --window 2", input: input)
+    expect ran.exit_code == 0
+      and describe(ran.stdout) == [
+        "#-177229080, -1772290800s to -1772290790s: 1 [a 1, others 0]",
+        "#-177229079, -1772290800s to -1772290780s: 1 [a 1, others 0]",
+        "#0, -10s to 10s: 1 [b 1, others 0]",
+      ]
+  })
+}
+
+test "blank and rejected lines close no slice" with scenarios {
+  with_tool(() => {
+    input = reads_at("a@01")
+      + reads_of("a")
+      + event_at("a", "2026-03-01T00:00:02")
+      + `{"kind":"read","title":"a","at":1772290802000}`
+      + "\n"
+      + event_at("a", "1969-12-31T23:59:59Z")
+      + event_at("a", "2999-01-01T00:00:00Z")
+      + event_at("", "2026-04-01T00:00:00Z")
+      + "\n"
+      + reads_at("a@03")
+    ran = run_command("--event-time", input: input)
+    expect describe(ran.stdout) == ["#0, 0s to 10s: 2 [a 2, others 0]"]
+    expect ran.exit_code == 1
+      and ran.stderr.lines() == [
+        "trending: line 2: \"at\": is needed (6 rejected from this line on)",
+        "trending: lines rejected in all: 6",
+      ]
+  })
+}
+
+test "with --event-time and no event, there's no chart" with scenarios {
+  with_tool(() => {
+    expect run_command("--event-time", input: "\n") == CommandResult { exit_code: 0 }
+    ran = run_command("--event-time", input: reads_of("a"))
+    expect ran.exit_code == 1 and ran.stdout == "" and ran.stderr.contains(`"at"`)
   })
 }
 
