@@ -1,6 +1,7 @@
 import json
 import sim
 import system
+import ./helpers { check_losses }
 import ./messages { Backlog, Messages }
 import ./timed { TimedEvent }
 
@@ -135,4 +136,159 @@ test "stragglers start no more tallies until there's a chart to hand them in for
   script = [(0s, "a@31")] + List.filled_by(50, step => (1s * step, "a@1 a@11 a@21 a@31"))
   expect play(script, 50s, Settings { ..usual, counters: 1 }).size == 2
   expect Drafts.take_before.calls.map(call => call.result?.size) == [3, 1]
+}
+
+// The rest of this file compares whole runs with a slow model, which follows the ticket's words.
+type Few = Int where 1 <= it <= 4
+type Jump = Int where -35 <= it <= 45
+type Seconds = Int where 0 <= it <= 45
+
+// An event is some seconds after the line before it, or before it. Its title is its line's index.
+type Step = event(Jump) | blank | bad
+
+// A read of the input may end after a line, and be followed by a pause.
+data Sent { step: Step, pause: Few?, stall: Seconds? }
+
+data Stamped { title: Text, second: Int }
+
+data Expected { slice: Int, titles: List<Text>, from: Int, has_risers: Bool }
+
+// Returns each line's time, which only matters for an event.
+fn seconds_of(input: [Sent]) -> List<Int> {
+  var second = 30, seconds = List<Int>()
+  for sent in input {
+    if sent.step is :event(jump) { second = (second + jump).abs() }
+    seconds.push(second)
+  }
+
+  seconds
+}
+
+fn model(events: [Stamped], length: Few, lateness: Seconds) -> List<Expected> {
+  // How many events came before the line that closed the slice, or before the end.
+  var before_close = List<Int>()
+  last_slice = (events.map(event => event.second).max() else return []) / 10
+  for slice in 0..=last_slice {
+    closing = events.find_where(event => event.second >= 10 * (slice + 1) + lateness)
+    before_close.push(closing else events.size)
+  }
+
+  // An event is kept if a chart that's made after it covers its slice.
+  var charts = List<Expected>(), oldest_kept = last_slice
+  for slice, count in before_close {
+    covered = events[..count].filter(event => slice - length < event.second / 10 <= slice)
+    if covered.is_empty() { continue }
+    for event in covered { oldest_kept = min(oldest_kept, event.second / 10) }
+    charts.push(Expected {
+      slice,
+      titles: covered.map(event => event.title),
+      from: 10 * max(slice + 1 - length, oldest_kept),
+      has_risers: length >= 2 and slice - 1 > events[0].second / 10 and slice != last_slice,
+    })
+  }
+
+  charts
+}
+
+fn check_chart(chart: Chart, expected: Expected) {
+  titles = chart.reads.top.places.map(place => place.title)
+  expect chart.slice == expected.slice
+  expect chart.period.from.seconds() == expected.from
+  expect chart.period.to.seconds() == 10 * (expected.slice + 1)
+  expect (chart.reads.rising is not none) == expected.has_risers
+  expect titles.all(title => expected.titles.has(title)) and chart.reads.events == titles.size
+  expect titles.size + chart.pending == expected.titles.size
+  expect chart.is_partial == (titles.size < expected.titles.size)
+}
+
+fn check_run(input: [Sent], settings: Settings, lateness: Seconds, time_to_publish: Duration) {
+  seconds = seconds_of(input)
+  started = Clock.monotonic()
+  totals = run(
+    settings,
+    EventSettings { ..every_chart, lateness: 1s * lateness },
+    () => 0,
+    next => {
+      if next > 0 { _ = tasks.sleep(1s * (input[next - 1].pause else 0)) }
+      var lines = List<List<u8>>()
+      while next < input.size and (lines.is_empty() or input[next - 1].pause is none) {
+        lines.push(match input[next].step {
+          :event(_) => lines_of("{next}@{seconds[next]}").bytes
+          :blank => []
+          :bad => lines_of("gone@{seconds[next] + 999}").bytes.replace("gone", "")
+        })
+
+        next += 1
+      }
+
+      if lines.is_empty() { none } else { Lines.new(1, lines.join("\n")) }
+    },
+    (edit tally, events) => {
+      for event in events {
+        sent = input[event.title.to_int() else panic("a title is an index")]
+        _ = tasks.sleep(1s * (sent.stall else 0))
+      }
+
+      tally.add_events(events)
+    },
+    chart => {
+      Published.add(0s, chart)
+      _ = tasks.sleep(time_to_publish)
+    },
+  )
+
+  var events = List<Stamped>()
+  for at, sent in input {
+    if sent.step is :event(_) { events.push(Stamped { title: "{at}", second: seconds[at] }) }
+  }
+
+  expected = model(events, settings.length, lateness)
+  charts = Published.all().map(((_, chart)) => chart)
+  expect charts.size == expected.size
+  for at, chart in charts {
+    check_chart(chart, expected[at])
+    expect chart.is_final == (at == charts.size - 1)
+    expect not chart.is_partial or input.any(sent => sent.stall is not none)
+  }
+
+  real_slices = (Clock.monotonic() - started) / settings.slice
+  one_line_each = Map.of(events, event => (event.title, Size(1)))
+  expect totals.lost == check_losses(one_line_each, charts, Log.lines, real_slices)
+  expect totals.rejected == input.count(sent => sent.step is :bad)
+}
+
+test "the charts depend on the events' times and order, and not on how fast they come or go" (
+  lines: [(Step, Few?); 16],
+  counters: Few,
+  length: Few,
+  lateness: Seconds,
+  seconds_to_publish: Seconds,
+) {
+  set_time_limit(120s)
+  input = lines.map(((step, pause)) => Sent { step, pause, stall: none })
+  settings = Settings { ..usual, counters, length }
+  check_run(input, settings, lateness % (10 * length + 1), 1s * seconds_to_publish)
+}
+
+test "however late the counters are, each event is counted by a chart or reported as lost" (
+  input: [Sent; 12],
+  counters: Few,
+  length: Few,
+  lateness: Seconds,
+) {
+  set_time_limit(120s)
+  check_run(input, Settings { ..usual, counters, length }, lateness % (10 * length + 1), 0s)
+}
+
+test "the charts agree with the model, in whatever order the threads run" {
+  set_time_limit(120s)
+  stall: Seconds? = each(none, 2)  // This ends just as the grace does.
+  jumps: List<Jump> = [0, 5, 8, -9, 20, -30, 25, -8, 45, -21]
+  input = jumps.map(jump => Sent {
+    step: :event(jump),
+    pause: if jump < 0 { 1 } else { none },
+    stall: if jump % 2 == 0 { stall } else { none },
+  })
+
+  simulate(only: [], () => check_run(input, usual, 2, 1s))
 }

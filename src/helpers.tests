@@ -30,8 +30,15 @@ pub fn record(edit window: Window, slice: Size, titles: Str, kind: Kind = :read)
 }
 
 // Checks that the log reports just the lines that none of the charts counted. `batches` has each
-// batch's number of lines, under the title of a read that's in no other batch.
-pub fn check_losses(batches: Map<Text, Size>, charts: [Chart], log: [Text]) -> Size {
+// batch's number of lines, under the title of a read that's in no other batch. With
+// --event-time, there may also be a message for each slice of real time, which `real_slices`
+// counts.
+pub fn check_losses(
+  batches: Map<Text, Size>,
+  charts: [Chart],
+  log: [Text],
+  real_slices: Int = 0,
+) -> Size {
   var uncounted = copy batches
   for chart in charts {
     for place in chart.reads.top.places { uncounted.swap_remove(place.title) }
@@ -39,7 +46,7 @@ pub fn check_losses(batches: Map<Text, Size>, charts: [Chart], log: [Text]) -> S
 
   lost = uncounted.values().sum()
   losses = numbers_after("trending: lines that expired before any chart counted them: ", log)
-  expect losses.sum() == lost and not losses.has(0) and losses.size <= charts.size
+  expect losses.sum() == lost and not losses.has(0) and losses.size <= charts.size + real_slices
   expect numbers_after("trending: lines lost in all: ", log) == if lost > 0 { [lost] } else { [] }
   lost
 }
