@@ -322,6 +322,22 @@ table Ending       | exit_code: Int {
   stuck_publisher  | 143
 }
 
+fn end_by(ending: Ending, process: HostProcess) {
+  match ending {
+    :bad_line => {
+      process.type_text("\{}\n")
+      process.close_input()
+    }
+    :failed_read => {
+      // A read is already waiting, so it's the one after this text that fails.
+      Stdin.read_into.answer_next(:failed(:denied))
+      process.type_text("\n")
+    }
+    :failed_publisher => process.close_input()
+    :signal | :stuck_publisher => process.signal(:term)
+  }
+}
+
 test "the total of lost lines is logged, however the worker ends" with scenarios {
   ending = each(Ending.all)
   with_tool(() => {
@@ -332,20 +348,7 @@ test "the total of lost lines is logged, however the worker ends" with scenarios
 
     process = start_command("--window 2 --publish upload")
     stall_after(process, 11s, reads_of("a") + "\n")
-    match ending {
-      :bad_line => {
-        process.type_text("\{}\n")
-        process.close_input()
-      }
-      :failed_read => {
-        // A read is already waiting, so it's the one after this text that fails.
-        Stdin.read_into.answer_next(:failed(:denied))
-        process.type_text("\n")
-      }
-      :failed_publisher => process.close_input()
-      :signal | :stuck_publisher => process.signal(:term)
-    }
-
+    end_by(ending, process)
     expect process.wait_for_exit(31s) == ending.exit_code
     expect process.stderr().count("trending: lines lost in all: 2\n") == 1
   })
@@ -675,6 +678,102 @@ test "with --event-time and no event, there's no chart" with scenarios {
     expect run_command("--event-time", input: "\n") == CommandResult { exit_code: 0 }
     ran = run_command("--event-time", input: reads_of("a"))
     expect ran.exit_code == 1 and ran.stdout == "" and ran.stderr.contains(`"at"`)
+  })
+}
+
+// Has `per_second` reads of "a" in each of these seconds after midnight.
+fn steady_feed(seconds: [Int], per_second: Size = 1) -> Text {
+  seconds.map(second => event_at("a", "{midnight + 1s * second}").repeat(per_second)).join("")
+}
+
+test "a hiccup in a steady feed changes no chart" with scenarios {
+  set_time_limit(120s)
+  with_tool(() => {
+    arguments = "--event-time --window 6 --rise 1"
+    seconds = List.filled_by(80, second => Int(second))
+    process = start_command(arguments)
+    for second in seconds {
+      if second == 50 {
+        expect events_by_chart(process) == [100, 200]
+        process.type_text(steady_feed(seconds[30..50], 10))
+      }
+
+      if not (30 <= second < 50) { process.type_text(steady_feed([second], 10)) }
+      _ = tasks.sleep(1s)
+    }
+
+    process.close_input()
+    expect process.wait_for_exit(1s) == 0
+    output = process.stdout()
+    expect run_command(arguments, input: steady_feed(seconds, 10)).stdout == output
+    charts = charts_in(output)
+    expect charts.map(chart => chart.reads.events) == [100, 200, 300, 400, 500, 600, 600, 600]
+    expect charts.map(chart => chart.reads.rising?.places.size) == [none, none, 0, 0, 0, 0, 0, none]
+  })
+}
+
+test "with --event-time, a slow publishing program gets only the newest, and holds up nothing"
+    with scenarios {
+  with_tool(() => {
+    Exec.register("upload", Script { steps: [:read_to_end, :sleep(10s)] })
+    process = start_command("--event-time --window 2 --publish upload")
+    process.type_text(steady_feed(List.filled_by(50, slice => 10 * slice)))
+    process.close_input()
+    expect process.wait_for_exit(21s) == 0 and process.stderr() == ""
+    expect describe(Exec.stdin_of(Exec.calls.size - 1)) == ["#49, 480s to 500s: 2 [a 2, others 0]"]
+  })
+}
+
+test "with --event-time, the remaining slices close and losses are logged, however the input ends"
+    with scenarios {
+  ending = each(Ending.all)
+  with_tool(() => {
+    Exec.register("upload", Script {
+      steps: [:read_to_end, :sleep(if ending is :stuck_publisher { 1h } else { 0s })],
+      code: if ending is :failed_publisher { 7 } else { 0 },
+    })
+
+    process = start_command("--event-time --window 1 --publish upload")
+    process.type_text(reads_at("a@21 lost@01 b@31"))
+    _ = tasks.sleep(1s)
+    expect Exec.calls.is_empty()
+    end_by(ending, process)
+    expect process.wait_for_exit(31s) == ending.exit_code
+    expect process.stderr().count("trending: lines lost in all: 1\n") == 1
+    if ending is not :stuck_publisher {
+      expect describe(Exec.stdin_of(Exec.calls.size - 1)) == ["#3, 30s to 40s: 1 [b 1, others 0]"]
+    }
+  })
+}
+
+test "a replay stops if nobody is left to read its charts" with scenarios {
+  with_tool(() => {
+    process = start_command("--event-time")
+    process.close_output()
+    process.type_text(steady_feed(List.filled_by(20, slice => 10 * slice)))
+    expect process.wait_for_exit(1s) == 3
+  })
+}
+
+test "an event is judged by the clock when it's read, and not when the worker started"
+    with scenarios {
+  with_tool(() => {
+    process = start_command("--event-time --lateness 5s --slice 1h")
+    _ = tasks.sleep(1m)
+    process.type_text(event_at("a", "{Clock.now() + 4s}") + event_at("b", "{Clock.now() + 6s}"))
+    process.close_input()
+    expect process.wait_for_exit(1s) == 1 and events_by_chart(process) == [1]
+    expect process.stderr().starts_with(`trending: line 2: "at": can't be more than 5s ahead`)
+  })
+}
+
+test "the largest options work with --event-time" with scenarios {
+  most = Int.max_value()
+  with_tool(() => {
+    arguments =
+      "--event-time --window {most} --rise {most / 2} --slice 99999999h --lateness 99999999h"
+    ran = run_command(arguments, input: event_at("a", "9999-12-31T23:59:59Z") + reads_at("b@00"))
+    expect ran.exit_code == 0 and charts_in(ran.stdout).map(chart => chart.reads.events) == [2]
   })
 }
 
