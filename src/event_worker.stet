@@ -188,6 +188,25 @@ fn run_counter(capacity: Capacity, count: fn(edit Tally, [Event])) {
 }
 
 fn run_chart_maker(publishes_every_chart: Bool) {
+  // What's proved of `Chart.of` holds of what's offered, for the window that the reader gave.
+  claim before Outbox.offer(offered) {
+    last queue.pop<Order> returned :ok(order)
+      and any Chart.of(charted, rules, period, is_final) returned made {
+        identical(charted, order.window)
+          and rules == order.rules
+          and period == order.period
+          and is_final == order.is_final
+          and offered == made
+      }
+  }
+
+  // No order is skipped, and a chart waits for the publisher just when every one has to get there.
+  claim before queue.pop<Order>(_) { queue.pop<Order>.calls.size == Outbox.offer.calls.size }
+  claim before Outbox.offer(_) {
+    outbox.wait_for_room.calls.size
+      == if publishes_every_chart { Outbox.offer.calls.size + 1 } else { 0 }
+  }
+
   while queue.pop(orders) is :ok(order) {
     chart = Chart.of(order.window, order.rules, order.period, order.is_final)
     if publishes_every_chart { outbox.wait_for_room() }
