@@ -117,6 +117,13 @@ test "a cancel while the queue is full loses nothing that was read" {
     == ["5s #0 pending 4:", "20s #1 final: a 3-3, b 1-1, slow20 1-1"]
 }
 
+test "after a cancel, the rest of the lines that were read still close their slices" {
+  script = [(0s, "slow20@1 a@12 a@22 a@32 a@42 a@52")]
+  charts =
+    tasks.limit_waits(1s, () => play(script, 9s, Settings { ..usual, counters: 1, length: 9 }))
+  expect charts.size == 6 and charts.last() == "20s #5 final: a 5-5, slow20 1-1"
+}
+
 test "rejections and losses are logged within a slice, though no chart comes" {
   _ = tasks.all(
     () => play([(1s, "a@100 bad a@1 a@2 bad")], 99s),
