@@ -137,12 +137,7 @@ pub fn Tally.add_events(edit self, events: [Event]) {
   claim @reads.events == old @reads.events + titles_of(events, :read)
   claim @likes.events == old @likes.events + titles_of(events, :like)
 
-  for at, event in events {
-    invariant @reads.events == old @reads.events + titles_of(events[..at], :read)
-    invariant @likes.events == old @likes.events + titles_of(events[..at], :like)
-
-    @add_event(event)
-  }
+  for event in events { @add_event(event) }
 }
 
 pub fn Tally.add_event(edit self, event: Event) {
