@@ -37,7 +37,7 @@ That prints one chart, which is spread over several lines here:
 | `low`, `high` | The range of the title's count, or under `rising`, of its gain |
 | `lead` | `certain` if the range is wholly above that of every title below, listed or not, and otherwise `too_close` |
 | `others_at_most` | No unlisted title is above this |
-| `rising` | Titles that certainly gained in the last `--rise` slices, against as many before them. It's null until the window holds both periods, and on the final chart, whose newest slice may be cut short |
+| `rising` | Titles that certainly gained in the last `--rise` slices, against as many before them. It's null until the window holds both periods, and on the final chart, whose newest slice may be cut short. With `--event-time`, both periods have to lie after the first event's slice |
 
 | Option | Default | Meaning |
 |-|-|-|
@@ -49,10 +49,13 @@ That prints one chart, which is spread over several lines here:
 | `--grace TIME` | a fifth of a slice | How long a chart waits for late counters |
 | `--top N` | 10 | Places in each list |
 | `--publish PROGRAM` | | Runs the program with each chart as its input, instead of printing the chart |
+| `--event-time` | | Puts each event in the slice of its own `at` time, and not of the time when it's read |
+| `--lateness TIME` | a fifth of a slice | With `--event-time`, how long a slice stays open after its end, up to the window's duration |
 
-While the publisher is busy, only the newest chart is kept for it. Charts that are already in a pipe
-can't be taken back, so give a slow consumer its charts by `--publish`. Keep the log, which goes to
-standard error, out of the charts' pipe, or a message may land in the middle of a long chart.
+While the publisher is busy, only the newest chart is kept for it, except as the next section says.
+Charts that are already in a pipe can't be taken back, so give a slow consumer its charts by
+`--publish`. Keep the log, which goes to standard error, out of the charts' pipe, or a message may
+land in the middle of a long chart.
 
 A line is lost if its slice expires before any chart has counted it, because a counter was late or no
 chart was made in time. The log says how many as it happens, and `lines lost in all: N` at the end.
@@ -61,6 +64,47 @@ The exit code is 1 if any line was rejected or lost, 2 for a wrong option or unr
 standard output failed or the final chart wasn't published. If several apply, it's the highest.
 
 On four cores, with the default counters and window, it counted 200 million events in 16 s and 60 MB.
+
+## Charting by event time, and replaying a log
+With `--event-time`, each event needs `at`, an RFC 3339 time with its zone. The charts then follow the
+events' times and order, so a hiccup upstream changes nothing, and an old log gives its own charts:
+
+```sh
+out/trending --event-time --window 2 <<'END'
+{"kind":"read","title":"달빛 11화","at":"2026-02-28T23:59:55+09:00"}
+{"kind":"read","title":"달빛 12화","at":"2026-03-01T00:00:03+09:00"}
+{"kind":"read","title":"달빛 11화","at":"2026-02-28T23:59:58+09:00"}
+END
+```
+The second line closes the slice before midnight. The third is a straggler, which joins that slice in
+the next chart. The two charts begin like this:
+```text
+{"slice":177229079,"period":{"from":"2026-02-28T14:59:50.000Z","to":"2026-02-28T15:00:00.000Z"},
+ "final":false,"partial":false,"pending":0,"reads":{"events":1,…
+{"slice":177229080,"period":{"from":"2026-02-28T14:59:50.000Z","to":"2026-02-28T15:00:10.000Z"},
+ "final":true,"partial":false,"pending":0,"reads":{"events":3,…
+```
+To refill the window after a restart, send the end of the log before the live events, through one
+pipe, as in `tail -n 1000000 -F events.log | out/trending --event-time --publish ./upload`.
+
+- Slices are numbered from 1970. One closes when an event is read whose time is at or after its end
+  plus `--lateness`, or when the input ends. Waiting closes nothing.
+- Each slice that closes gets a chart of the events in its window that came before the closing line,
+  unless there are none. A straggler that no later chart can cover is lost.
+- An event is rejected if its time is before 1970, or more than `--lateness` ahead of the system's
+  clock. Rejections are logged once in each slice of real time. Blank and rejected lines are never lost.
+- Standard output gets every chart, and a slow reader of it slows the worker down. A `--publish`
+  program still gets only the newest.
+- A chart waits `--grace` of real time for late counters. The final one waits for up to the window's
+  duration, and what they still hold then is lost.
+
+**A limit:** in an old log, one time that's far ahead of its neighbors closes slices early, so the
+events after it may be lost. The system's clock only guards against times that are still to come.
+
+On four cores, it replayed 20 million events from ten minutes in 2 s and 56 MB, and as many from three
+hours, which make 1,081 charts, in 15 s. Stragglers start new tallies after each chart, so memory is
+bounded by the square of `--window`, and not by the input. With every title different, and the times
+shuffled over the whole default window, it took 930 MB, and a second for each chart.
 
 ## What's proved
 Each stage is proved by itself. The threads that carry work from one to the next are only tested.
@@ -77,24 +121,38 @@ Each stage is proved by itself. The threads that carry work from one to the next
 - A counter's tally never tracks more titles of a kind than its capacity, replaces only a smallest one,
   and has no error above its number of events divided by its capacity. It tracks no title over 512 bytes.
 
+**Event time** (src/timed.stet, src/timeline.stet), taking the JSON library's word for what a line says:
+- A line of at most 64 KiB is accepted exactly when it's an event whose time is from 1970 up to the
+  lateness ahead of the clock's reading.
+- A time is said to close a slice exactly when it's at or after that slice's end plus the lateness.
+- An event is set aside for a counter under the slice that its own time names, and no other. It's
+  turned away as lost exactly when that slice is too old for the next chart.
+- Slices close in order, and one is picked for a chart exactly when its window has an event that was
+  kept. No kept event's slice gets too old without being in the window of one that's picked.
+- A tally counts each event that it's given once, under its own kind and title.
+
 **Keeping the books** (src/window.stet, src/ledger.stet), for calls in any order:
-- Lines are admitted to one slice, which is still open, and the batch that's queued has that slice and
-  just those lines. Nothing is kept of an expired slice, and no other slice's tally is dropped.
+- Lines are admitted to one slice. Without `--event-time` it's still open, and the batch that's queued
+  has that slice and just those lines. The window keeps nothing of an expired slice, and drops no other
+  slice's tally.
 - A chart's pending lines are those admitted to its slices, less those in the tallies handed in. It's
   partial exactly when there are some, and the ledger calls it complete exactly when there are none.
 - The ledger calls a chart final exactly when the input has ended, neither that end nor any line is in
-  a later slice, and no lines are pending.
+  a later slice, and no lines are pending. With `--event-time`, the ledger isn't asked.
 - The ledger's count of lost lines is the lines admitted to the slices that have expired, less those
-  that were in a window that it gave out for a chart. By the final chart, every line is one or the other.
-- The chart maker makes a chart of each window that the ledger gives out, passes it on unchanged, marks
-  it final as the ledger says, and closes the outbox only after a final one.
+  that were in a window that it gave out for a chart. At each chart, every line of a closed slice is
+  one or the other, or else pending in that chart.
+- Without `--event-time`, the chart maker makes a chart of each window that the ledger gives out, passes
+  it on unchanged, marks it final as the ledger says, and closes the outbox only after a final one.
+- With it, the chart maker makes a chart of each window that it's sent, and passes it on unchanged. It
+  first waits for the publisher exactly when it's told that every chart has to get there.
 
 **Making a chart** (src/chart.stet), from the tallies handed in, up to but not including its JSON:
 - `events` is the number of events of that kind in the window's tallies.
 - Each title's true count in the window is within its range, or at most `others_at_most` if it isn't
   listed, whichever titles the pending lines turn out to be for. The same goes for gains under
-  `rising`, which is there exactly when the window holds both periods and the chart isn't final.
-  Every low end is above 0.
+  `rising`, which is there exactly when the window holds both periods, neither starts before the slice
+  that's given as the first whole one, and the chart isn't final. Every low end is above 0.
 - A lead is called certain exactly when its range is above all those below it.
 - A list is in order, has no title twice or over 512 bytes, and has no more places than were asked for.
 - A list is vague by no more than a margin, which is its slices' pending lines plus their counters'
@@ -114,7 +172,7 @@ Each stage is proved by itself. The threads that carry work from one to the next
 ## What's checked at run time
 The worker panics if one of these fails, which only a bug could cause.
 - A batch is added to a tally of its own slice, and no more lines are handed in than were admitted.
-- Slices close in order, the input ends once, and nothing is admitted after that.
+- Slices close in order, the input ends once, and nothing is admitted after that, or to an expired slice.
 - Arithmetic that isn't proved to fit.
 
 ## What's only tested
@@ -131,5 +189,11 @@ The worker panics if one of these fails, which only a bug could cause.
 - That a log that nobody reads holds up neither the counting nor the charts.
 - That a counter puts a slice's backlog into one tally, even after the slice's end.
 - That only the final chart's newest slice can be cut short, so that risers are of whole slices.
+- With `--event-time`, all that joins the proved parts: that a chart has just the events before its
+  closing line however fast they came, its `period`, which chart is final, which slice is the first
+  whole one, the waits for late counters, and that each event is counted or reported as lost.
+  Whole runs are compared with slow models, in simulation and in test/replay.py.
+- With `--event-time`, that standard output gets every chart, that rejections reach the log on time,
+  and that endless stragglers take no more memory.
 - That a final chart does come, after the end of the input, a failed read or a signal.
 - Which chart each run of a `--publish` program gets, and what happens when it fails.
