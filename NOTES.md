@@ -1,11 +1,15 @@
 # Notes
 
 ## Open questions about the spec
-None.
+- Should `--round` change `lead`? Its ticket says that rounding is only for show, and doesn't name
+  `lead`. But 23 and 21 reads are both published as 20 to 30 with `--round 10`, and rule 2 forbids
+  calling one of those certainly ahead. So leads are called from the rounded ranges, and such a lead
+  becomes `too_close`. Keeping the unrounded leads would mean changing rule 2 and SPEC.md.
 
 ## Rules that must always hold
 1. A title's true count is never outside the range that was published for it.
-2. A title is never called certainly ahead of one whose range overlaps its own.
+2. A title is never called certainly ahead of one whose range overlaps its own. That goes for the
+   ranges as they're published, after any rounding.
 3. Each event is counted once, in one time slice, and an expired slice has no effect on a chart.
 4. A tally never tracks more than `--capacity` titles, and it replaces only a smallest one. In either
    mode, a counter may start another tally for a slice that it has handed in, each within that limit.
@@ -24,6 +28,9 @@ None.
     accepted events a chart has, unless it's partial, depends on their times and their order, and
     never on how fast they came.
 12. Memory stays bounded by the options, however long the input is, and however shuffled its times.
+13. With `--round N`, every `low`, `high` and `others_at_most` that's published is a multiple of N, and
+    is less than N away from its unrounded value.
+14. Rounding never changes which titles are listed, or their order.
 
 ## Other rules that a user would notice
 - A title can't be empty, and is compared byte for byte. To rank episodes, put the episode in it.
@@ -43,7 +50,10 @@ None.
   its lines.
 - The total of lost lines is logged as soon as the final chart is made, even after a failure or a
   signal. That chart is published even if the input ended with a failed read.
-- Places go by the low end of the range, then by the high end, and then by title. A tie is too close.
+- Places go by the low end of the unrounded range, then by its high end, and then by title. A tie is
+  too close.
+- A place whose `low` is rounded to 0 is too close even if it's the only one, since its range then
+  overlaps that of a title with no events.
 - Nothing is saved, so a restart begins an empty window.
 - A file on standard input is read up to the size that it had at the start.
 - SIGINT, SIGTERM and SIGHUP stop the reading and drop an unfinished line. The worker then has 30 s to
