@@ -4,6 +4,9 @@ import ./summary { is_short, occurrences }
 
 pub type MaxPlaces = Int where 1 <= it
 
+// The ends of a published range are multiples of this.
+pub type RoundingStep = Int where 1 <= it
+
 // A lead is certain if it's over every title below, whether or not that title is listed.
 pub type Lead = certain | too_close
 
@@ -208,6 +211,46 @@ fn highest_first(ranges: Map<Text, Range>) -> List<MapEntry<Text, Range>> {
   var entries = ranges.entry_list()
   entries.sort_by(entry => (-entry.value.low, -entry.value.high, entry.key[..]))
   entries
+}
+
+// The same titles are in the same order, and each bound has moved outward to the nearest multiple.
+pub spec fn Ranking.is_rounding_of(self, unrounded: Ranking, step: RoundingStep) -> Bool {
+  @places.size == unrounded.places.size
+    and is_rounded_up(@others_at_most, unrounded.others_at_most, step)
+    and every at, place in @places {
+      place.title == unrounded.places[at].title
+        and is_rounded_down(place.low, unrounded.places[at].low, step)
+        and is_rounded_up(place.high, unrounded.places[at].high, step)
+    }
+}
+
+spec fn is_rounded_down(rounded: Int, unrounded: Int, step: RoundingStep) -> Bool {
+  rounded % step == 0 and unrounded - step < rounded <= unrounded
+}
+
+spec fn is_rounded_up(rounded: Int, unrounded: Int, step: RoundingStep) -> Bool {
+  rounded % step == 0 and unrounded <= rounded < unrounded + step
+}
+
+// Widening the ranges can make them overlap, so the leads are called again.
+pub fn Ranking.rounded(self, step: RoundingStep) -> Ranking {
+  claim result.is_rounding_of(self, step) and result.has_honest_leads()
+  claim if step == 1 and @has_honest_leads() { result == self }
+
+  // Rounding never makes a winner of a title that was too close to call.
+  claim if @has_honest_leads() {
+    every at, place in result.places {
+      if place.lead is :certain { @places[at].lead is :certain }
+    }
+  }
+
+  places = @places.map(place => Place {
+    ..place,
+    low: place.low - place.low.floor_mod(step),
+    high: place.high.round_up(step),
+  })
+
+  call_leads(places, @others_at_most.round_up(step))
 }
 
 // A title far down may have a wide range, so a place is compared with all below it, and not only

@@ -57,3 +57,33 @@ test "a title that was only dropped from the earlier summary isn't a riser" {
 test "a title isn't a riser just because its earlier events are late" {
   expect rising(merged(9, [], pending: 2), merged(9, ["a a"]), 9).places.is_empty()
 }
+
+test "rounding widens each range, and leaves a multiple as it is" {
+  ranking = top(merged(9, ["a ".repeat(23), "b ".repeat(10), "c c"]), 2)
+  expect ranking.rounded(5).outline() == "a 20-25 certain, b 10-10 certain; others 5"
+  expect ranking.rounded(1) == ranking
+}
+
+test "a lead is too close once the rounded ranges overlap or touch" {
+  (rival_reads, max_places, outline) = each(
+    (21, 2, "a 20-30 too_close, b 20-30 certain; others 0"),
+    (11, 2, "a 20-30 too_close, b 10-20 certain; others 0"),
+    (10, 2, "a 20-30 certain, b 10-10 certain; others 0"),
+    (11, 1, "a 20-30 too_close; others 20"),
+    (10, 1, "a 20-30 certain; others 10"),
+  )
+  ranking = top(merged(9, ["a ".repeat(23), "b ".repeat(rival_reads)]), max_places)
+  expect ranking.places[0].lead is :certain
+  expect ranking.rounded(10).outline() == outline
+}
+
+test "titles keep their places when their low ends are rounded to 0" {
+  expect top(merged(9, ["z z z m m a"]), 9).rounded(10).outline()
+    == "z 0-10 too_close, m 0-10 too_close, a 0-10 too_close; others 0"
+}
+
+test "rounding to the largest step doesn't overflow" {
+  most = Int.max_value()
+  expect top(merged(9, ["a a a b b"]), 1).rounded(most).outline()
+    == "a 0-{most} too_close; others {most}"
+}
