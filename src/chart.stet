@@ -1,6 +1,6 @@
 // What the worker publishes about the window, each time that a slice closes.
 import json { Json }
-import ./ranking { MaxPlaces, Ranking }
+import ./ranking { MaxPlaces, Ranking, RoundingStep }
 import ./tally { Kind }
 import ./window { Length, Span, Window, true_count, true_total }
 
@@ -77,6 +77,36 @@ fn risers(window: Window, rules: Rules, kind: Kind) -> Ranking? {
   after = Span { start: window.open - rules.rise_slices, end: window.open }
   before = Span { start: after.start - rules.rise_slices, end: after.start }
   ranking.rising(window.counts(kind, before), window.counts(kind, after), rules.max_places)
+}
+
+// Rounding is only for show, so it comes after the titles have been picked and put in order.
+pub fn Chart.rounded(self, step: RoundingStep) -> Chart {
+  claim result.is_rounding_of(self, step)
+
+  Chart { ..self, reads: @reads.rounded(step), likes: @likes.rounded(step) }
+}
+
+fn Board.rounded(self, step: RoundingStep) -> Board {
+  Board { ..self, top: @top.rounded(step), rising: @rising?.rounded(step) }
+}
+
+// Each list is rounded, with leads that are true of its rounded ranges, and nothing else differs.
+pub spec fn Chart.is_rounding_of(self, unrounded: Chart, step: RoundingStep) -> Bool {
+  self == Chart { ..unrounded, reads: @reads, likes: @likes }
+    and @reads.is_rounding_of(unrounded.reads, step)
+    and @likes.is_rounding_of(unrounded.likes, step)
+}
+
+spec fn Board.is_rounding_of(self, unrounded: Board, step: RoundingStep) -> Bool {
+  @events == unrounded.events
+    and @top.is_rounding_of(unrounded.top, step)
+    and @top.has_honest_leads()
+    and match (@rising, unrounded.rising) {
+      (some(rising), some(gains)) =>
+        rising.is_rounding_of(gains, step) and rising.has_honest_leads()
+      (none, none) => true
+      else => false
+    }
 }
 
 // All that's claimed of the results for one kind of event.

@@ -69,3 +69,35 @@ test "there are no risers until both periods are of whole slices" {
   chart = Chart.of(window, rules, Period { from: Moment.epoch(), to: Moment.epoch() })
   expect (chart.reads.rising is not none) == has_risers
 }
+
+test "a gain is worked out from the unrounded counts, and rounded afterwards" {
+  kind: Kind = each(:read, :like)
+  var window = Window.new(2)
+  record(edit window, 0, "a ".repeat(4), kind)
+  record(edit window, 1, "a ".repeat(11) + "b ".repeat(6), kind)
+  window.close(1)
+  chart = chart_of(window).rounded(5)
+  shown = if kind is :read { chart.reads } else { chart.likes }
+  expect shown.events == 21
+  expect shown.top.places == [
+    Place { title: "a", low: 15, high: 15, lead: :certain },
+    Place { title: "b", low: 5, high: 10, lead: :certain },
+  ]
+  expect shown.rising?.places == [
+    Place { title: "a", low: 5, high: 10, lead: :too_close },
+    Place { title: "b", low: 5, high: 10, lead: :certain },
+  ]
+}
+
+test "a partial chart's ranges are rounded after they've allowed for the pending lines" {
+  var window = Window.new(3)
+  record(edit window, 0, "a ".repeat(28))
+  _ = admit(edit window, 0, "a b c")
+  window.close(0)
+  chart = chart_of(window).rounded(10)
+  expect chart.is_partial and chart.pending == 3 and chart.reads.events == 28
+  expect chart.reads.top == Ranking {
+    places: [Place { title: "a", low: 20, high: 40, lead: :certain }],
+    others_at_most: 10,
+  }
+}
