@@ -48,9 +48,15 @@ That prints one chart, which is spread over several lines here:
 | `--rise N` | a tenth of the window, rounded up | Slices that risers are measured over |
 | `--grace TIME` | a fifth of a slice | How long a chart waits for late counters |
 | `--top N` | 10 | Places in each list |
+| `--round N` | 1 | Rounds each `low` down to a multiple of N, and each `high` and `others_at_most` up |
 | `--publish PROGRAM` | | Runs the program with each chart as its input, instead of printing the chart |
 | `--event-time` | | Puts each event in the slice of its own `at` time, and not of the time when it's read |
 | `--lateness TIME` | a fifth of a slice | With `--event-time`, how long a slice stays open after its end, up to the window's duration |
+
+With `--round 100`, a range of 23,405 to 24,006 is published as 23,400 to 24,100. The same titles are
+listed in the same order, even if a `low` becomes 0, and gains come from the unrounded counts. `events`,
+`pending` and the log aren't rounded. `lead` goes by the rounded ranges, so it's `too_close` where they
+overlap or touch, even if it would be `certain` without the option.
 
 While the publisher is busy, only the newest chart is kept for it, except as the next section says.
 Charts that are already in a pipe can't be taken back, so give a slow consumer its charts by

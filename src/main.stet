@@ -11,7 +11,7 @@ import ./input { Input }
 import ./lines { Lines }
 import ./messages { Backlog, Messages }
 import ./publisher
-import ./ranking { MaxPlaces }
+import ./ranking { MaxPlaces, RoundingStep }
 import ./schedule { SliceDuration }
 import ./summary { Capacity }
 import ./tally { Tally }
@@ -31,6 +31,7 @@ data Options {
   rise: Length?,  // how many slices risers are measured over (a tenth of the window)
   grace: Delay?,  // how long a chart waits for late counters (a fifth of a slice)
   top: MaxPlaces = 10,  // how many places to list
+  round: RoundingStep = 1,  // widen each published range to multiples of this
   publish: cli.Setting?,  // run this with each chart as its input, instead of printing the chart
   event_time: Bool,  // put each event in the slice of its own "at" time
   // how long a slice stays open after its end, in event time (a fifth of a slice)
@@ -90,7 +91,7 @@ fn read_lines(edit input: Input) -> Lines? {
 }
 
 fn publish(chart: Chart, options: Options) {
-  publisher.publish(chart, options.publish?.setting()) catch e {
+  publisher.publish(chart.rounded(options.round), options.publish?.setting()) catch e {
     report(3, "can't publish a chart: {system.unquoted_line(e.reason)}")
     fail AlreadyReported {}
   }
