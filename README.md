@@ -153,7 +153,7 @@ Each stage is proved by itself. The threads that carry work from one to the next
 - With it, the chart maker makes a chart of each window that it's sent, and passes it on unchanged. It
   first waits for the publisher exactly when it's told that every chart has to get there.
 
-**Making a chart** (src/chart.stet), from the tallies handed in, up to but not including its JSON:
+**Making a chart** (src/chart.stet), from the tallies handed in, before its rounding and its JSON:
 - `events` is the number of events of that kind in the window's tallies.
 - Each title's true count in the window is within its range, or at most `others_at_most` if it isn't
   listed, whichever titles the pending lines turn out to be for. The same goes for gains under
@@ -166,6 +166,13 @@ Each stage is proved by itself. The threads that carry work from one to the next
   place's low end, or above 0 if places are free, so a clear leader can't be left out. It's also at
   most the margin above 0 or above some unlisted title's true count or gain.
 - If the counters all have one capacity, that error is at most the events divided by the capacity.
+
+**Rounding** (src/ranking.stet, src/chart.stet, src/main.stet), of each chart that goes to the publisher:
+- Every `low`, `high` and `others_at_most` is a multiple of `--round`, and less than that away from its
+  unrounded value. A low end never goes up and the others never go down, so true counts stay in range.
+- The same titles are listed in the same order, and nothing else changes except leads.
+- A lead is called certain exactly when its rounded range is above all those below it, and never if
+  it was too close before. Rounding to 1 changes nothing.
 
 **Publishing** (src/outbox.stet):
 - A new chart replaces the one that's waiting for the publisher, and a chart is given out only once.

@@ -91,6 +91,8 @@ fn read_lines(edit input: Input) -> Lines? {
 }
 
 fn publish(chart: Chart, options: Options) {
+  claim before publisher.publish(shown, _) { shown.is_rounding_of(chart, options.round) }
+
   publisher.publish(chart.rounded(options.round), options.publish?.setting()) catch e {
     report(3, "can't publish a chart: {system.unquoted_line(e.reason)}")
     fail AlreadyReported {}
@@ -125,6 +127,9 @@ fn run_worker(options: Options) {
 }
 
 fn main() -> u8 {
+  // Any other way to the publisher would skip the rounding.
+  claim never uses publisher.publish except [publish]
+
   options = cli.read<Options>("trending") catch e { return cli.report(e) }
 
   // A signal ends the input, and the other stages then finish their work.
