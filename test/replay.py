@@ -115,6 +115,33 @@ def test_shuffled_flood_agrees_with_exact_counts():
             assert max(below.values(), default=0) <= top["others_at_most"]
 
 
+def round_ranking(ranking, step):
+    ranking["others_at_most"] += -ranking["others_at_most"] % step
+    highs_below = [ranking["others_at_most"]]
+    for place in reversed(ranking["places"]):
+        place["low"] -= place["low"] % step
+        place["high"] += -place["high"] % step
+        place["lead"] = "certain" if place["low"] > max(highs_below) else "too_close"
+        highs_below.append(place["high"])
+
+
+def test_rounded_replay_agrees_with_unrounded_one():
+    random.seed(2)
+    titles = random.choices(range(5000), [1 / (n + 1) for n in range(5000)], k=200_000)
+    lines = [read_at(title, n // 2000) for n, title in enumerate(titles)]
+
+    # With one counter, the ranges are the same in each run.
+    options = "--counters 1 --capacity 500 --top 500 --window 4 --grace 9s"
+    for step in [7, 100, 2**63 - 1]:
+        expected, _ = finish(replay(options, lines))
+        assert any((chart["reads"]["rising"] or {}).get("places") for chart in expected)
+        for chart in expected:
+            for board in [chart["reads"], chart["likes"]]:
+                for ranking in filter(None, [board["top"], board["rising"]]):
+                    round_ranking(ranking, step)
+        assert finish(replay(f"{options} --round {step}", lines)) == (expected, "")
+
+
 def peak_kilobytes(worker):
     with open(f"/proc/{worker.pid}/status") as status:
         return next(int(line.split()[1]) for line in status if line.startswith("VmHWM"))
@@ -143,4 +170,5 @@ test_slow_program_gets_the_final_chart()
 test_replay_stops_when_its_reader_goes()
 test_rejections_are_logged_without_a_chart()
 test_shuffled_flood_agrees_with_exact_counts()
+test_rounded_replay_agrees_with_unrounded_one()
 test_endless_stragglers_take_no_more_memory()
