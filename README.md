@@ -113,86 +113,90 @@ bounded by the square of `--window`, and not by the input. With every title diff
 shuffled over the whole default window, it took 930 MB, and a second for each chart.
 
 ## What's proved
-Each stage is proved by itself. The threads that carry work from one to the next are only tested.
+The worker reads lines, counts them, makes charts and publishes them, and each of those stages is
+proved by itself. These gaps apply to all of the rules below:
+- Passing work from one stage to the next is mostly only tested. So a chart is proved true of the
+  counts that reach it, but that every event gets that far, in the right slice, is only tested.
+- The proofs take the JSON library's word for what a line says, and stop before a chart's JSON.
 
-**Cutting the input into lines** (src/lines.stet), from the bytes that each read gave:
-- Wherever the reads split the input, each line is passed on once, with its own number, as soon as
-  its line feed has come. It's unchanged, except that a line over 64 KiB may be cut short, and then
-  it's still over the limit. An unfinished line is never kept beyond that limit and one byte, or
-  the size of one read if that's more.
+A line is *recorded* under its slice before it goes to a counter. A *tally* is a counter's counts for
+one slice, which it *hands in* for the charts to use.
 
-**Counting** (src/tally.stet, src/summary.stet), taking the JSON library's word for what a line says:
-- Each line of a batch is accounted for once: as an event of its own kind and title, as a blank line
-  or as a rejection. The rejection that's kept for the log is the first, with its line's number.
-- A counter's tally never tracks more titles of a kind than its capacity, replaces only a smallest one,
-  and has no error above its number of events divided by its capacity. It tracks no title over 512 bytes.
+**Reading lines** (src/lines.stet)
+- However the input is split into reads, each line is passed on once, with its own number, as soon as
+  its line feed has come.
+- A line is passed on unchanged, except that one over 64 KiB may be cut short. It's then still too long.
+- No more of an unfinished line is kept than 64 KiB and one byte, or one read if that's more.
 
-**Event time** (src/timed.stet, src/timeline.stet), taking the JSON library's word for what a line says:
-- A line of at most 64 KiB is accepted exactly when it's an event whose time is from 1970 up to the
-  lateness ahead of the clock's reading.
-- A time is said to close a slice exactly when it's at or after that slice's end plus the lateness.
-- An event is set aside for a counter under the slice that its own time names, and no other. It's
-  turned away as lost exactly when that slice is too old for the next chart.
-- Slices close in order, and one is picked for a chart exactly when its window has an event that was
-  kept. No kept event's slice gets too old without being in the window of one that's picked.
+**Counting** (src/tally.stet, src/summary.stet)
 - A tally counts each event that it's given once, under its own kind and title.
+- It tracks at most `--capacity` titles of a kind, none over 512 bytes, and replaces only one with the
+  smallest count. Its error is at most its number of events divided by the capacity.
+- Each line that a counter gets is taken once: as an event, as blank or as rejected. The rejection
+  that's kept for the log is the tally's first, with its line's number. With `--event-time`, counting
+  and numbering the rejected lines is only tested.
 
-**Keeping the books** (src/window.stet, src/ledger.stet), for calls in any order:
-- Lines are admitted to one slice. Without `--event-time` it's still open, and the batch that's queued
-  has that slice and just those lines. The window keeps nothing of an expired slice, and drops no other
-  slice's tally.
-- A chart's pending lines are those admitted to its slices, less those in the tallies handed in. It's
-  partial exactly when there are some, and the ledger calls it complete exactly when there are none.
-- The ledger calls a chart final exactly when the input has ended, neither that end nor any line is in
-  a later slice, and no lines are pending. With `--event-time`, the ledger isn't asked.
-- The ledger's count of lost lines is the lines admitted to the slices that have expired, less those
-  that were in a window that it gave out for a chart. At each chart, every line of a closed slice is
-  one or the other, or else pending in that chart.
-- Without `--event-time`, the chart maker makes a chart of each window that the ledger gives out, passes
-  it on unchanged, marks it final as the ledger says, and closes the outbox only after a final one.
-- With it, the chart maker makes a chart of each window that it's sent, and passes it on unchanged. It
-  first waits for the publisher exactly when it's told that every chart has to get there.
+**Event time** (src/timed.stet, src/timeline.stet)
+- A line of at most 64 KiB is accepted exactly when it's an event whose time is from 1970 up to
+  `--lateness` ahead of the clock.
+- A time is late enough to close a slice exactly when it's at or after the slice's end plus the lateness.
+- An event is kept for the slice that its own time names, and no other. It's turned away as lost
+  exactly when that slice is too old for the next chart.
+- Slices close in order, and one is due a chart exactly when its window has an event that was kept. No
+  kept event expires before a chart that covers it is due.
 
-**Making a chart** (src/chart.stet), from the tallies handed in, before its rounding and its JSON:
+**The window, late counters and lost lines** (src/window.stet, src/ledger.stet)
+- The window keeps nothing of an expired slice, and drops no other slice's tally.
+- Without `--event-time`, each line is queued for the counters once, for one slice that's still open.
+- `pending` is the lines recorded for a chart's slices, less those in the tallies handed in. A chart is
+  partial exactly when there are some.
+- When a slice expires, just those of its lines that no chart has counted are added to the lost lines.
+  The total in the log is only tested, and with `--event-time` it has other losses added to it.
+- Without `--event-time`, a chart is final exactly when the input has ended, no line is pending, and
+  neither that end nor any line is in a later slice. The publisher isn't told that the charts are over
+  until the final one is made.
+
+**Charts, before rounding** (src/chart.stet)
 - `events` is the number of events of that kind in the window's tallies.
-- Each title's true count in the window is within its range, or at most `others_at_most` if it isn't
-  listed, whichever titles the pending lines turn out to be for. The same goes for gains under
-  `rising`, which is there exactly when the window holds both periods, neither starts before the slice
-  that's given as the first whole one, and the chart isn't final. Every low end is above 0.
-- A lead is called certain exactly when its range is above all those below it.
-- A list is in order, has no title twice or over 512 bytes, and has no more places than were asked for.
-- A list is vague by no more than a margin, which is its slices' pending lines plus their counters'
-  error. No range is wider than the margin. `others_at_most` is at most the margin above the last
-  place's low end, or above 0 if places are free, so a clear leader can't be left out. It's also at
-  most the margin above 0 or above some unlisted title's true count or gain.
-- If the counters all have one capacity, that error is at most the events divided by the capacity.
+- Each title's true count is within its range, or at most `others_at_most` if it isn't listed,
+  whichever titles the pending lines turn out to be for. The same goes for gains under `rising`.
+- A lead is `certain` exactly when its range is above all those below it, and above `others_at_most`.
+- A list is in order, and has at most `--top` places. No title is in it twice or is over 512 bytes,
+  and every `low` is above 0.
+- `rising` is there exactly when the chart isn't final, the window holds both periods, and neither
+  starts before the first whole slice. Picking that slice is only tested. With `--event-time` it's the
+  one after the first event's, so a log that begins with a straggler can show false risers.
+- No range is wider than the *margin*, which is the pending lines plus the counters' error, over the
+  slices that the list is made from. That error is at most their events divided by `--capacity`.
+- A clear leader can't be left out: `others_at_most` is at most the margin above the last place's
+  `low`, or above 0 if the list isn't full. It's also at most the margin above the highest true count
+  or gain of an unlisted title, or above 0 if that's more.
 
-**Rounding** (src/ranking.stet, src/chart.stet, src/main.stet), of each chart that goes to the publisher:
-- Every `low`, `high` and `others_at_most` is a multiple of `--round`, and less than that away from its
-  unrounded value. A low end never goes up and the others never go down, so true counts stay in range.
+**Rounding** (src/ranking.stet, src/chart.stet, src/main.stet)
+- Every `low`, `high` and `others_at_most` that's published is a multiple of `--round`, and less than
+  that away from its unrounded value. Ranges only widen, so true counts stay in them.
 - The same titles are listed in the same order, and nothing else changes except leads.
-- A lead is called certain exactly when its rounded range is above all those below it, and never if
-  it was too close before. Rounding to 1 changes nothing.
+- A lead is `certain` exactly when its rounded range is above all those below it, and never if it was
+  too close before. Rounding to 1 changes nothing.
 
-**Publishing** (src/outbox.stet):
-- A new chart replaces the one that's waiting for the publisher, and a chart is given out only once.
-  The publisher is told to stop only when the outbox is closed and empty.
-
-**Logging** (src/worker.stet, src/messages.stet):
-- No stage but the logger writes to the log, and at most 1,000 messages wait for it. A `--publish`
-  program writes its own errors there directly.
+**Publishing and logging** (src/worker.stet, src/event_worker.stet, src/outbox.stet, src/messages.stet)
+- Each chart that's made is left for the publisher unchanged, in place of any that's still waiting.
+- The publisher can take a chart only once, and isn't told to stop while one is waiting for it.
+- Only the logger writes to the log, and at most 1,000 messages wait for it. A `--publish` program
+  writes its own errors there directly.
 
 ## What's checked at run time
 The worker panics if one of these fails, which only a bug could cause.
-- A batch is added to a tally of its own slice, and no more lines are handed in than were admitted.
-- Slices close in order, the input ends once, and nothing is admitted after that, or to an expired slice.
+- Without `--event-time`, lines are added to a tally of their own slice. No more lines are handed in
+  than were recorded.
+- Slices close in order, the input ends once, and no line is recorded after that, or for an expired slice.
 - Arithmetic that isn't proved to fit.
 
 ## What's only tested
 - The options and their defaults, and that they reach the counters and the charts.
 - Reading standard input, which JSON is an event, writing a chart's JSON, its `period`, the log and
   the exit codes. Generated input, split into reads of many sizes, is compared with a plain count.
-- All that the threads do together: that each batch reaches exactly one counter and its tally is
+- All that the threads do together: that each line reaches exactly one counter and its tally is
   handed in, that a full queue slows the reader and loses nothing, that slices close on time, that
   neither a late counter nor a slow publisher holds up the charts, and that out-of-date charts are
   skipped after a stall. Whole runs are compared with exact counts, in simulation with stalls and many
