@@ -57,3 +57,70 @@ Each of these follows a ticket, README.md or NOTES.md, so I don't count it as a 
 - `--publish` programs that are slow, fail, are killed, are missing or don't read their chart. Each
   signal, to the worker and to its group, and `nohup`. After a forced end and a restart, the old
   worker's program didn't overwrite the new chart.
+
+## 2027-01-08, at 0af6966
+A second review of the same code, which looked where the first didn't. One bug, which is of speed. It's
+like the one above, but in a live feed, so a cure for replays alone would miss it. I saw no wrong
+count, range or lead, and no panic.
+
+### Bug: with `--event-time` and many slices, a live feed's charts fall minutes behind
+This `feed.py` sends a steady 20,000 events a second for three minutes, in order and on time:
+```python
+import datetime, random, time
+start = time.time()
+for tick in range(1800):
+    t = start + tick / 10
+    time.sleep(max(0, t - time.time()))
+    at = datetime.datetime.fromtimestamp(t, datetime.timezone.utc).isoformat()
+    print("\n".join('{"kind":"%s","title":"t%d","at":"%s"}'
+        % ("read" if i % 5 else "like", 100000 ** random.random(), at) for i in range(2000)), flush=True)
+```
+Compare each chart's `period.to` with the time at which it comes:
+```sh
+python3 feed.py | tmp/main --event-time --slice 100ms --window 6000 --publish cat
+```
+- **The right answer:** charts that stay within seconds of the feed, and a final one when it ends. A
+  `--publish` program is only owed the newest chart, and the rate is far below README.md's
+  millions a second. Without `--event-time`, the charts that I sampled were at most 0.6 s old, and the
+  final one came at 180 s, with all 3,600,000 events.
+- **What it did:** on four idle cores, the charts were 1 s old after a minute, 23 s after two, 57 s
+  after three and 199 s after six, when I stopped it. The sender was held up just as long. Those
+  charts weren't partial, and nothing was logged.
+- **Longer slices only put it off.** I ran the same rate for 59 minutes with `--slice 1s --window 3600`,
+  in both modes at once. With `--event-time`, it fell 26 s behind at 48 minutes, caught up, and then
+  lost ground steadily, to 44 s. Without it, the charts stayed about 3 s old.
+
+### For the owner to decide
+Each of these follows a ticket, README.md or NOTES.md, or is logged, so I don't count it as a bug. I
+saw each one.
+1. **With `--event-time`, SIGTERM can end the worker without a final chart, even if `--publish` is
+   fast.** I sent 10 million events from 500 s, with `--slice 1s --window 600 --lateness 5m --publish cat`,
+   and the signal 5 s later. The worker ran out of its 30 s. Its last chart had 7.1 million events, and
+   the other 2.9 million weren't reported as lost. The log had only the runtime's 50 lines of stacks.
+2. **So can a slow reader of a replay.** With one read for each second in a file, and SIGTERM at 2 s, a
+   reader that took a second for each chart got no final one. At ten charts a second it did, but the
+   log had a 20-line warning and stack about `tasks.yield_now`, which looks like a crash.
+3. **A title in two Unicode forms is two titles,** since they're compared byte for byte. `달빛 12화` had
+   60 reads in composed Hangul and 40 in decomposed, as file names from a Mac may be. It was listed
+   twice, and `탑 3화` was `certain` in first place with 70.
+4. **With `--event-time`, a failed upload isn't tried again while the feed is quiet,** since waiting
+   makes no chart. The failure is logged, but the site keeps its older chart until a slice closes.
+5. **`--grace 0s` makes charts partial even when the counters are all but idle.** With `--slice 200ms`
+   and 100 reads a second, 6 of 16 were. With `--window 1` too, 75 of the 300 reads were reported as lost.
+6. **A `--publish` program can't use the terminal,** as `scp` does to ask for a password, and README.md
+   doesn't say so. It fails with a clear message, and the exit code is 3.
+
+### What I tried, and found right
+- Handing a busy pipe or socket from one worker to the next by a signal, 480 times, in both modes.
+  Each made a final chart. When writes ended on a line, the charts added up exactly. Otherwise they
+  lacked at most a line for each restart, as NOTES.md allows.
+- Two minutes at slices of 1 ms and 5 ms, in both modes, with ever new titles and lines of 60 KB.
+  Memory stayed under 25 MB, and no file or thread leaked.
+- Ten million events on one core, and with 253 counters, `--capacity 1` and `--top 1000000`.
+- 200,000 times from 1970 to 2026, with offsets of any minute, against Python's slices and periods.
+  Every Unicode character as a title, both raw and escaped, through to the chart's JSON.
+- Other fields with half a surrogate pair, huge numbers, 7,000 names or 30,000 levels of nesting.
+- What a `--publish` program inherits: its environment, folder, signals and files. One that's behind a
+  link, has a Korean name, is replaced or removed between charts, or leaves a process behind.
+- A terminal as input, with Ctrl-D and Ctrl-C, and a file that was already partly read. A log whose
+  reader goes away, or whose disk is full.
