@@ -690,6 +690,85 @@ fn steady_feed(seconds: [Int], per_second: Size = 1) -> Text {
   seconds.map(second => event_at("a", "{midnight + 1s * second}").repeat(per_second)).join("")
 }
 
+const no_likes_rising = "; likes 0 [others 0] rising [others 0]"
+
+test "nothing rises in a steady feed that begins with a straggler" with scenarios {
+  set_time_limit(120s)
+  with_tool(() => {
+    input =
+      event_at("a", "{midnight - 2m}") + steady_feed(List.filled_by(140, second => second), 10)
+    charts = charts_in(run_command("--event-time", input: input).stdout)
+    expect charts.filter_map(chart => chart.reads.rising?.places) == [[]]
+  })
+}
+
+test "a straggler on the first line gets its charts, but doesn't begin the input" with scenarios {
+  with_tool(() => {
+    input = event_at("b", "{midnight - 25s}") + steady_feed(List.filled_by(50, second => second))
+    ran = run_command("--event-time --window 4 --rise 1", input: input)
+    expect ran.exit_code == 0
+      and describe(ran.stdout) == [
+        "#-3, -30s to -20s: 1 [b 1, others 0]",
+        "#-2, -30s to -10s: 1 [b 1, others 0]",
+        "#-1, -30s to 0s: 1 [b 1, others 0]",
+        "#0, -30s to 10s: 11 [a 10, b 1, others 0]",
+        "#1, -20s to 20s: 20 [a 20, others 0]",
+        "#2, -10s to 30s: 30 [a 30, others 0] rising [others 0]{no_likes_rising}",
+        "#3, 0s to 40s: 40 [a 40, others 0] rising [others 0]{no_likes_rising}",
+        "#4, 10s to 50s: 40 [a 40, others 0]",
+      ]
+  })
+}
+
+test "the tenth event can begin the input" with scenarios {
+  with_tool(() => {
+    input =
+      event_at("b", "{midnight - 15s}").repeat(9) + steady_feed([9, 12, 15, 22, 23, 24, 25, 26, 32])
+    ran = run_command("--event-time --window 2 --rise 1", input: input)
+    expect ran.exit_code == 0
+      and describe(ran.stdout) == [
+        "#-2, -20s to -10s: 9 [b 9, others 0]",
+        "#-1, -20s to 0s: 9 [b 9, others 0]",
+        "#0, -10s to 10s: 1 [a 1, others 0]",
+        "#1, 0s to 20s: 3 [a 3, others 0]",
+        "#2, 10s to 30s: 7 [a 7, others 0] rising [a 3, others 0]{no_likes_rising}",
+        "#3, 20s to 40s: 6 [a 6, others 0]",
+      ]
+  })
+}
+
+test "the eleventh event can't begin the input" with scenarios {
+  with_tool(() => {
+    input = event_at("b", "{midnight - 5s}").repeat(10) + steady_feed([9, 12, 15, 22])
+    ran = run_command("--event-time --window 2 --rise 1", input: input)
+    expect ran.exit_code == 0
+      and describe(ran.stdout) == [
+        "#-1, -10s to 0s: 10 [b 10, others 0]",
+        "#0, -10s to 10s: 11 [b 10, a 1, others 0]",
+        "#1, 0s to 20s: 3 [a 3, others 0] rising [a 1, others 0]{no_likes_rising}",
+        "#2, 10s to 30s: 3 [a 3, others 0]",
+      ]
+  })
+}
+
+test "blank and rejected lines aren't among the first ten events" with scenarios {
+  with_tool(() => {
+    input = event_at("b", "{midnight - 5s}").repeat(9)
+      + "\n"
+      + reads_of("b")
+      + steady_feed([9, 12, 15, 22, 23, 24, 32])
+    ran = run_command("--event-time --window 2 --rise 1", input: input)
+    expect ran.exit_code == 1 and ran.stderr.contains(`"at"`)
+    expect describe(ran.stdout) == [
+      "#-1, -10s to 0s: 9 [b 9, others 0]",
+      "#0, -10s to 10s: 10 [b 9, a 1, others 0]",
+      "#1, 0s to 20s: 3 [a 3, others 0]",
+      "#2, 10s to 30s: 5 [a 5, others 0] rising [a 1, others 0]{no_likes_rising}",
+      "#3, 20s to 40s: 4 [a 4, others 0]",
+    ]
+  })
+}
+
 test "a hiccup in a steady feed changes no chart" with scenarios {
   set_time_limit(120s)
   with_tool(() => {
