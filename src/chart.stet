@@ -5,8 +5,8 @@ import ./tally { Kind }
 import ./window { Length, Span, Window, true_count, true_total }
 
 // Risers compare the newest `rise_slices` with as many slices before them. The input may lack
-// events of the slices before `first_whole_slice`.
-pub data Rules { max_places: MaxPlaces, rise_slices: Length, first_whole_slice: Size = 0 }
+// events of the slices before `first_whole_slice`, or of any slice if that's none.
+pub data Rules { max_places: MaxPlaces, rise_slices: Length, first_whole_slice: Size? = 0 }
 
 pub data Period { from: Moment, to: Moment }
 
@@ -72,7 +72,8 @@ fn board(window: Window, rules: Rules, kind: Kind, is_final: Bool) -> Board {
 fn risers(window: Window, rules: Rules, kind: Kind) -> Ranking? {
   claim are_true_risers(result, window, rules, kind)
 
-  whole_slices = min(window.open - rules.first_whole_slice, window.length)
+  first_whole_slice = try rules.first_whole_slice
+  whole_slices = min(window.open - first_whole_slice, window.length)
   if rules.rise_slices > whole_slices / 2 { return none }
   after = Span { start: window.open - rules.rise_slices, end: window.open }
   before = Span { start: after.start - rules.rise_slices, end: after.start }
@@ -149,7 +150,9 @@ spec fn is_top_tight(top: Ranking, window: Window, rules: Rules, kind: Kind) -> 
 
 spec fn are_true_risers(listed: Ranking?, window: Window, rules: Rules, kind: Kind) -> Bool {
   start = window.open - 2 * rules.rise_slices
-  has_both_periods = start >= window.open - window.length and start >= rules.first_whole_slice
+  has_both_periods = start >= window.open - window.length
+    and rules.first_whole_slice is some(first)
+    and start >= first
   rising = listed else return not has_both_periods
   has_both_periods
     and are_gains_true(rising, window, rules, kind)

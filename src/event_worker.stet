@@ -163,7 +163,7 @@ fn Reader.order_charts(edit self, limit: Size, has_input_ended: Bool) {
     mishaps.log_losses()
     if is_final { messages.add_total_lost(Mishaps.lost_lines()) }
 
-    rules = Rules { ..@settings.rules, first_whole_slice: @timeline.first + 1 }
+    rules = Rules { ..@settings.rules, first_whole_slice: @timeline.first_whole_slice() }
     order = Order { window, rules, period: @timeline.period(slice), is_final }
     if not queue.put(orders, order) { panic("the queue is open until the last order") }
   }

@@ -145,6 +145,24 @@ test "stragglers start no more tallies until there's a chart to hand them in for
   expect Drafts.take_before.calls.map(call => call.result?.size) == [3, 1]
 }
 
+type Stragglers = Int where 0 <= it <= 9
+type Age = Int where 1 <= it <= 99
+type Offset = Int where 0 <= it <= 9
+
+test "nothing rises in a steady feed, wherever it begins, and after whichever stragglers" (
+  ages: [Age; 9],
+  stragglers: Stragglers,
+  offset: Offset,
+) {
+  set_time_limit(120s)
+  begins = 100 + offset
+  seconds =
+    ages[..stragglers].map(age => begins - age) + List.filled_by(50, second => begins + second)
+  _ = play([(0s, seconds.map(second => "a@{second}").join(" "))], 0s)
+  risers = Published.all().filter_map(((_, chart)) => chart.reads.rising?.places)
+  expect not risers.is_empty() and risers.all(places => places.is_empty())
+}
+
 // The rest of this file compares whole runs with a slow model, which follows the ticket's words.
 type Few = Int where 1 <= it <= 4
 type Jump = Int where -35 <= it <= 45
@@ -180,6 +198,10 @@ fn model(events: [Stamped], length: Few, lateness: Seconds) -> List<Expected> {
     before_close.push(closing else events.size)
   }
 
+  // The input begins in the slice of the latest time among its first ten events.
+  begins =
+    events.first_items(10).map(event => event.second / 10).max() else panic("there's an event")
+
   // An event is kept if a chart that's made after it covers its slice.
   var charts = List<Expected>(), oldest_kept = last_slice
   for slice, count in before_close {
@@ -190,7 +212,7 @@ fn model(events: [Stamped], length: Few, lateness: Seconds) -> List<Expected> {
       slice,
       titles: covered.map(event => event.title),
       from: 10 * max(slice + 1 - length, oldest_kept),
-      has_risers: length >= 2 and slice - 1 > events[0].second / 10 and slice != last_slice,
+      has_risers: length >= 2 and slice - 1 > begins and slice != last_slice,
     })
   }
 
@@ -264,7 +286,15 @@ fn check_run(input: [Sent], settings: Settings, lateness: Seconds, time_to_publi
   expect totals.rejected == input.count(sent => sent.step is :bad)
 }
 
+type Opening = Int where 0 <= it <= 12
+
+// Puts some events in front, since there are no risers before the tenth.
+fn with_opening(events: Opening, input: [Sent]) -> List<Sent> {
+  List.filled(events, Sent { step: :event(0), pause: none, stall: none }) + input
+}
+
 test "the charts depend on the events' times and order, and not on how fast they come or go" (
+  opening: Opening,
   lines: [(Step, Few?); 16],
   counters: Few,
   length: Few,
@@ -272,18 +302,20 @@ test "the charts depend on the events' times and order, and not on how fast they
   seconds_to_publish: Seconds,
 ) {
   set_time_limit(120s)
-  input = lines.map(((step, pause)) => Sent { step, pause, stall: none })
+  input = with_opening(opening, lines.map(((step, pause)) => Sent { step, pause, stall: none }))
   settings = Settings { ..usual, counters, length }
   check_run(input, settings, lateness % (10 * length + 1), 1s * seconds_to_publish)
 }
 
 test "however late the counters are, each event is counted by a chart or reported as lost" (
-  input: [Sent; 12],
+  opening: Opening,
+  lines: [Sent; 12],
   counters: Few,
   length: Few,
   lateness: Seconds,
 ) {
   set_time_limit(120s)
+  input = with_opening(opening, lines)
   check_run(input, Settings { ..usual, counters, length }, lateness % (10 * length + 1), 0s)
 }
 
@@ -297,5 +329,5 @@ test "the charts agree with the model, in whatever order the threads run" {
     stall: if jump % 2 == 0 { stall } else { none },
   })
 
-  simulate(only: [], () => check_run(input, usual, 2, 1s))
+  simulate(only: [], () => check_run(with_opening(9, input), usual, 2, 1s))
 }

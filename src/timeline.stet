@@ -23,7 +23,7 @@ pub type Timeline {
   pub readonly end: Size = 0,
 
   // The slice of the first event, and the oldest that has kept one.
-  pub readonly first: Size = 0,
+  first: Size = 0,
   oldest: Size = 0,
 
   // The slices that have kept an event, and that a later chart can cover.
@@ -34,6 +34,9 @@ pub type Timeline {
 
   // The slice of each event that was kept, which is the truth that the rest is judged by.
   kept: ProofOnly<List<Size>> = proof_only([]),
+
+  // The same for every event, even one that was lost.
+  seen: ProofOnly<List<Size>> = proof_only([]),
 }
   claim every slice: Int {
     @in_reach.has(slice) == (@has_kept(slice) and slice > @open - @length)
@@ -47,7 +50,7 @@ pub type Timeline {
   claim every method {
     @slice == old @slice and @length == old @length and @lateness == old @lateness
   }
-  claim every method except [add] { @kept == old @kept }
+  claim every method except [add] { @kept == old @kept and @seen == old @seen }
   claim every method except [close_next] { @open == old @open }
 
 spec fn Timeline.has_kept(self, slice: Int) -> Bool {
@@ -65,7 +68,10 @@ spec fn Timeline.piled(self, slice: Int) -> [Event] {
 
 pub fn Timeline.new(slice: SliceDuration, length: Length, lateness: Delay) -> Timeline {
   claim result.slice == slice and result.length == length and result.lateness == lateness
-  claim result.open == 0 and result.kept.is_empty() and result.pile.is_empty()
+  claim result.open == 0
+    and result.seen.is_empty()
+    and result.kept.is_empty()
+    and result.pile.is_empty()
 
   Timeline { slice, length, lateness }
 }
@@ -85,6 +91,7 @@ pub fn Timeline.add(edit self, take event: TimedEvent) -> Bool {
   spec own = (old event).at.micros() / (old @slice).micros()
   claim result == (own > @open - @length)
   claim @kept == if result { old @kept + [own] } else { old @kept }
+  claim @seen == old @seen + [own]
 
   // An event joins the slice that its own time names, and no other.
   claim every slice: Int {
@@ -97,6 +104,7 @@ pub fn Timeline.add(edit self, take event: TimedEvent) -> Bool {
   }
 
   slice: Size = event.at.micros() / @slice.micros()
+  @seen = proof_only(@seen + [slice])
   if slice <= @open - @length { return false }
   if @end == 0 {
     @first = slice
@@ -144,6 +152,16 @@ pub fn Timeline.close_next(edit self, limit: Size) -> Size? {
   @in_reach.retain(slice => slice > expired)
   @open = open
   if next < limit { next } else { none }
+}
+
+// The slice after the one in which the input begins. Returns none until that's known.
+pub fn Timeline.first_whole_slice(self) -> Size? {
+  claim (result is none) == (@seen.size < 10)
+  claim if result is some(first) {
+    (every at in 0..10 { @seen[at] < first }) and any at in 0..10 { @seen[at] == first - 1 }
+  }
+
+  @first + 1
 }
 
 // The time that a chart of this slice covers.
