@@ -22,8 +22,8 @@
 8. No title over 512 bytes is ever tracked or published.
 9. Every line that was read is either counted by some chart or reported as lost, once, and never both.
    With `--event-time` that goes for every event, and blank and rejected lines are never lost.
-10. Risers are only ever measured over whole slices. With `--event-time`, that rules out the first
-    event's slice and those before it.
+10. Risers are only ever measured over whole slices. With `--event-time`, that rules out the slice of
+    the latest time among the first ten events, and those before it.
 11. With `--event-time`, an event counts only in the slice that its own time names. Which of the
     accepted events a chart has, unless it's partial, depends on their times and their order, and
     never on how fast they came.
@@ -80,6 +80,7 @@
 - An event is rejected if its `at` is missing, unreadable, before 1970, or more than the lateness ahead
   of the system's clock when its line is read. An offset may also be written as `+09` or `+0900`, and a
   space may stand for the `T`. Anything finer than a microsecond is dropped.
+- An event that's lost is still one of the first ten, which say where the input begins.
 - Slice n begins n slice lengths after 1970. It closes when an event is read whose time is at or after
   its end plus the lateness. Waiting closes nothing, and nor does a blank or rejected line.
 - Each slice that closes gets a chart, in order, of just those events in its window that came before

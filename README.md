@@ -37,7 +37,7 @@ That prints one chart, which is spread over several lines here:
 | `low`, `high` | The range of the title's count, or under `rising`, of its gain |
 | `lead` | `certain` if the range is wholly above that of every title below, listed or not, and otherwise `too_close` |
 | `others_at_most` | No unlisted title is above this |
-| `rising` | Titles that certainly gained in the last `--rise` slices, against as many before them. It's null until the window holds both periods, and on the final chart, whose newest slice may be cut short. With `--event-time`, both periods have to lie after the first event's slice |
+| `rising` | Titles that certainly gained in the last `--rise` slices, against as many before them. It's null until the window holds both periods, and on the final chart, whose newest slice may be cut short. With `--event-time`, both periods have to lie after the slice in which the input begins |
 
 | Option | Default | Meaning |
 |-|-|-|
@@ -97,6 +97,8 @@ pipe, as in `tail -n 1000000 -F events.log | out/trending --event-time --publish
   plus `--lateness`, or when the input ends. Waiting closes nothing.
 - Each slice that closes gets a chart of the events in its window that came before the closing line,
   unless there are none. A straggler that no later chart can cover is lost.
+- The input begins in the slice of the latest time among its first ten events, leaving out blank and
+  rejected lines. Risers are only measured after that slice, so fewer than ten events have none.
 - An event is rejected if its time is before 1970, or more than `--lateness` ahead of the system's
   clock. Rejections are logged once in each slice of real time. Blank and rejected lines are never lost.
 - Standard output gets every chart, and a slow reader of it slows the worker down. A `--publish`
@@ -104,8 +106,10 @@ pipe, as in `tail -n 1000000 -F events.log | out/trending --event-time --publish
 - A chart waits `--grace` of real time for late counters. The final one waits for up to the window's
   duration, and what they still hold then is lost.
 
-**A limit:** in an old log, one time that's far ahead of its neighbors closes slices early, so the
-events after it may be lost. The system's clock only guards against times that are still to come.
+**Two limits:**
+- If the first ten events are all stragglers, there can still be false risers.
+- In an old log, one time that's far ahead of its neighbors closes slices early, so the events after
+  it may be lost. The system's clock only guards against times that are still to come.
 
 On four cores, it replayed 20 million events from ten minutes in 2 s and 56 MB, and as many from three
 hours, which make 1,081 charts, in 15 s. Stragglers start new tallies after each chart, so memory is
@@ -144,6 +148,8 @@ one slice, which it *hands in* for the charts to use.
   exactly when that slice is too old for the next chart.
 - Slices close in order, and one is due a chart exactly when its window has an event that was kept. No
   kept event expires before a chart that covers it is due.
+- The first whole slice is the one after that of the latest time among the first ten events. Until
+  the tenth has come, there's none.
 
 **The window, late counters and lost lines** (src/window.stet, src/ledger.stet)
 - The window keeps nothing of an expired slice, and drops no other slice's tally.
@@ -164,8 +170,8 @@ one slice, which it *hands in* for the charts to use.
 - A list is in order, and has at most `--top` places. No title is in it twice or is over 512 bytes,
   and every `low` is above 0.
 - `rising` is there exactly when the chart isn't final, the window holds both periods, and neither
-  starts before the first whole slice. Picking that slice is only tested. With `--event-time` it's the
-  one after the first event's, so a log that begins with a straggler can show false risers.
+  starts before the first whole slice. With no such slice it's null. Telling the chart which slice
+  that is is only tested.
 - No range is wider than the *margin*, which is the pending lines plus the counters' error, over the
   slices that the list is made from. That error is at most their events divided by `--capacity`.
 - A clear leader can't be left out: `others_at_most` is at most the margin above the last place's
@@ -207,8 +213,8 @@ The worker panics if one of these fails, which only a bug could cause.
 - That a counter puts a slice's backlog into one tally, even after the slice's end.
 - That only the final chart's newest slice can be cut short, so that risers are of whole slices.
 - With `--event-time`, all that joins the proved parts: that a chart has just the events before its
-  closing line however fast they came, its `period`, which chart is final, which slice is the first
-  whole one, the waits for late counters, and that each event is counted or reported as lost.
+  closing line however fast they came, its `period`, which chart is final, that a steady feed has
+  no risers, the waits for late counters, and that each event is counted or reported as lost.
   Whole runs are compared with slow models, in simulation and in test/replay.py.
 - With `--event-time`, that standard output gets every chart, that rejections reach the log on time,
   and that endless stragglers take no more memory.

@@ -628,7 +628,8 @@ test "a straggler that no later chart can cover is lost" with scenarios {
   })
 }
 
-test "there are no risers until both periods lie after the first event's slice" with scenarios {
+test "there are no risers until both periods lie after the slices of the first ten events"
+    with scenarios {
   with_tool(() => {
     input = reads_at("a@09 a@13 a@14 b@15 a@23 b@24 b@25 b@26 c@27 a@30")
     ran = run_command("--event-time --window 4 --rise 1 --top 1", input: input)
@@ -636,7 +637,7 @@ test "there are no risers until both periods lie after the first event's slice" 
       and describe(ran.stdout) == [
         "#0, 0s to 10s: 1 [a 1, others 0]",
         "#1, 0s to 20s: 4 [a 3, others 1]",
-        "#2, 0s to 30s: 9 [a 4?, others 4] rising [b 2, others 1]; likes 0 [others 0] rising [others 0]",
+        "#2, 0s to 30s: 9 [a 4?, others 4]",
         "#3, 0s to 40s: 10 [a 5, others 4]",
       ]
   })
@@ -928,7 +929,7 @@ test "reads, likes and `others_at_most` are rounded, and a multiple stays as it 
   })
 }
 
-test "rounding one chart changes neither the later counts nor the gains" with scenarios {
+test "rounding one chart doesn't change the later counts" with scenarios {
   with_tool(() => {
     input = reads_at("a@01 ".repeat(6) + "a@11 ".repeat(4) + "a@21 ".repeat(11) + "a@31")
     ran = run_command("--event-time --window 2 --rise 1 --round 5", input: input)
@@ -936,7 +937,21 @@ test "rounding one chart changes neither the later counts nor the gains" with sc
       and describe(ran.stdout) == [
         "#0, 0s to 10s: 6 [a 5-10, others 0]",
         "#1, 0s to 20s: 10 [a 10, others 0]",
-        "#2, 10s to 30s: 15 [a 15, others 0] rising [a 5-10, others 0]; likes 0 [others 0] rising [others 0]",
+        "#2, 10s to 30s: 15 [a 15, others 0]",
+        "#3, 20s to 40s: 12 [a 10-15, others 0]",
+      ]
+  })
+}
+
+test "rounding one chart doesn't change the later gains" with scenarios {
+  with_tool(() => {
+    input = reads_at("a@01 ".repeat(10) + "a@12 ".repeat(4) + "a@22 ".repeat(11) + "a@32")
+    ran = run_command("--event-time --window 2 --rise 1 --round 5", input: input)
+    expect ran.exit_code == 0
+      and describe(ran.stdout) == [
+        "#0, 0s to 10s: 10 [a 10, others 0]",
+        "#1, 0s to 20s: 14 [a 10-15, others 0]",
+        "#2, 10s to 30s: 15 [a 15, others 0] rising [a 5-10, others 0]{no_likes_rising}",
         "#3, 20s to 40s: 12 [a 10-15, others 0]",
       ]
   })

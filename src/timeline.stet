@@ -6,6 +6,10 @@ import ./tally { Event }
 import ./timed { EventTime, TimedEvent }
 import ./window { Length }
 
+// The input begins in the slice of the latest time among this many of its first events, since the
+// very first may be a straggler.
+const opening_events = 10
+
 pub type Delay = Duration where it >= 0s, "can't be negative"
 
 // Some events for a counter, under their slices.
@@ -22,8 +26,11 @@ pub type Timeline {
   // The slice after that of the latest event. It's 0 until there's an event.
   pub readonly end: Size = 0,
 
-  // The slice of the first event, and the oldest that has kept one.
-  first: Size = 0,
+  // How many of the opening events have come, and the slice after that of the latest.
+  opening: Size = 0,
+  after_opening: Size = 0,
+
+  // The oldest slice that has kept an event.
   oldest: Size = 0,
 
   // The slices that have kept an event, and that a later chart can cover.
@@ -42,11 +49,10 @@ pub type Timeline {
     @in_reach.has(slice) == (@has_kept(slice) and slice > @open - @length)
   }
   claim every slice in @kept { @oldest <= slice < @end }
-  claim if @kept.is_empty() {
-    @end == 0
-  } else {
-    @first == @kept[0] and @has_kept(@oldest) and @has_kept(@end - 1)
-  }
+  claim if @kept.is_empty() { @end == 0 } else { @has_kept(@oldest) and @has_kept(@end - 1) }
+  claim @opening == min(@seen.size, 10)
+  claim every at in 0..@opening { @seen[at] < @after_opening }
+  claim @after_opening == 0 or any at in 0..@opening { @seen[at] == @after_opening - 1 }
   claim every method {
     @slice == old @slice and @length == old @length and @lateness == old @lateness
   }
@@ -105,13 +111,13 @@ pub fn Timeline.add(edit self, take event: TimedEvent) -> Bool {
 
   slice: Size = event.at.micros() / @slice.micros()
   @seen = proof_only(@seen + [slice])
-  if slice <= @open - @length { return false }
-  if @end == 0 {
-    @first = slice
-    @oldest = slice
+  if @opening < opening_events {
+    @opening += 1
+    @after_opening = max(@after_opening, slice + 1)
   }
 
-  @oldest = min(@oldest, slice)
+  if slice <= @open - @length { return false }
+  @oldest = if @end == 0 { slice } else { min(@oldest, slice) }
   @end = max(@end, slice + 1)
   @in_reach.add(slice)
   @kept = proof_only(@kept + [slice])
@@ -161,7 +167,7 @@ pub fn Timeline.first_whole_slice(self) -> Size? {
     (every at in 0..10 { @seen[at] < first }) and any at in 0..10 { @seen[at] == first - 1 }
   }
 
-  @first + 1
+  if @opening < opening_events { none } else { @after_opening }
 }
 
 // The time that a chart of this slice covers.

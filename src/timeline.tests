@@ -24,7 +24,7 @@ test "events are piled under their own slices, and a boundary belongs to the lat
   expect timeline.take_pile().map((slice, events) => (slice, events.map(event => event.title)))
     == [(1, ["10", "19"]), (0, ["9"])]
   expect timeline.take_pile().is_empty()
-  expect timeline.first == 1 and timeline.end == 2
+  expect timeline.end == 2
 }
 
 test "only a slice with an event in its window gets a chart" {
@@ -40,6 +40,17 @@ test "a straggler is kept just if the next chart would cover it" {
   expect timeline.close_before(2) == []
   expect not timeline.add_at(9) and timeline.take_pile().is_empty()
   expect timeline.add_at(10)
+}
+
+test "the input begins with the latest of its first ten events, even if some are lost" {
+  var timeline = Timeline.new(10s, 1, 0s)
+  expect timeline.close_before(5) == [] and timeline.add_at(50) and timeline.add_at(70)
+  for _ in 0..8 {
+    expect timeline.first_whole_slice() is none and not timeline.add_at(0)
+  }
+
+  expect timeline.first_whole_slice() == 8
+  expect timeline.add_at(90) and timeline.first_whole_slice() == 8
 }
 
 test "a period starts no earlier than the oldest slice that has kept an event" {
