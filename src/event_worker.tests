@@ -230,6 +230,33 @@ fn check_chart(chart: Chart, expected: Expected) {
   expect chart.is_partial == (titles.size < expected.titles.size)
 }
 
+// Returns the lines from `next` up to the next pause.
+fn read_sent(input: [Sent], edit next: Int) -> Lines? {
+  seconds = seconds_of(input)
+  if next > 0 { _ = tasks.sleep(1s * (input[next - 1].pause else 0)) }
+  var lines = List<List<u8>>()
+  while next < input.size and (lines.is_empty() or input[next - 1].pause is none) {
+    lines.push(match input[next].step {
+      :event(_) => lines_of("{next}@{seconds[next]}").bytes
+      :blank => []
+      :bad => lines_of("gone@{seconds[next] + 999}").bytes.replace("gone", "")
+    })
+
+    next += 1
+  }
+
+  if lines.is_empty() { none } else { Lines.new(1, lines.join("\n")) }
+}
+
+fn count_sent(input: [Sent], edit tally: Tally, events: [Event]) {
+  for event in events {
+    sent = input[event.title.to_int() else panic("a title is an index")]
+    _ = tasks.sleep(1s * (sent.stall else 0))
+  }
+
+  tally.add_events(events)
+}
+
 fn check_run(input: [Sent], settings: Settings, lateness: Seconds, time_to_publish: Duration) {
   seconds = seconds_of(input)
   started = Clock.monotonic()
@@ -237,29 +264,8 @@ fn check_run(input: [Sent], settings: Settings, lateness: Seconds, time_to_publi
     settings,
     EventSettings { ..every_chart, lateness: 1s * lateness },
     () => 0,
-    next => {
-      if next > 0 { _ = tasks.sleep(1s * (input[next - 1].pause else 0)) }
-      var lines = List<List<u8>>()
-      while next < input.size and (lines.is_empty() or input[next - 1].pause is none) {
-        lines.push(match input[next].step {
-          :event(_) => lines_of("{next}@{seconds[next]}").bytes
-          :blank => []
-          :bad => lines_of("gone@{seconds[next] + 999}").bytes.replace("gone", "")
-        })
-
-        next += 1
-      }
-
-      if lines.is_empty() { none } else { Lines.new(1, lines.join("\n")) }
-    },
-    (edit tally, events) => {
-      for event in events {
-        sent = input[event.title.to_int() else panic("a title is an index")]
-        _ = tasks.sleep(1s * (sent.stall else 0))
-      }
-
-      tally.add_events(events)
-    },
+    next => read_sent(input, edit next),
+    (edit tally, events) => count_sent(input, edit tally, events),
     chart => {
       Published.add(0s, chart)
       _ = tasks.sleep(time_to_publish)
@@ -330,4 +336,77 @@ test "the charts agree with the model, in whatever order the threads run" {
   })
 
   simulate(only: [], () => check_run(with_opening(9, input), usual, 2, 1s))
+}
+
+data Outcome { charts: List<(Duration, Chart)>, lost: Size, read_by: Duration }
+
+// A chart takes no time to work out in simulation, so this joins the stages by hand, with a chart
+// maker that does.
+fn run_with_slow_charts(
+  input: [Sent],
+  settings: Settings,
+  event_settings: EventSettings,
+  time_to_chart: Duration,
+) -> Outcome {
+  started = Clock.monotonic()
+  with Piles = queue.Queue<Pile>.new(2 * settings.counters),
+      Orders = queue.Queue<Order>.new(1),
+      Drafts = Rack.new(),
+      Mishaps = Record.new() {
+    (read_by, _, charts) = tasks.all(
+      () => {
+        run_reader(settings, event_settings.lateness, () => 0, next => read_sent(input, edit next))
+        Clock.monotonic() - started
+      },
+      () => tasks.each_index(settings.counters, _ => {
+        run_counter(
+          settings.capacity,
+          (edit tally, events) => count_sent(input, edit tally, events),
+        )
+      }),
+      () => {
+        var made = List<(Duration, Chart)>()
+        while queue.pop(orders) is :ok(order) {
+          _ = tasks.sleep(time_to_chart)
+          chart = Chart.of(order.window, order.rules, order.period, order.is_final)
+          made.push((Clock.monotonic() - started, chart))
+        }
+
+        made
+      },
+    )
+
+    Outcome { charts, lost: Mishaps.lost_lines(), read_by }
+  }
+}
+
+test "slow charts hold up neither the sender nor the newest chart, and skipping them loses nothing" (
+  opening: Opening,
+  lines: [Sent; 12],
+  counters: Few,
+  length: Few,
+  lateness: Seconds,
+  seconds_to_chart: Seconds,
+) {
+  set_time_limit(120s)
+  sim.set_max_delay(0ms)
+  input = with_opening(opening, lines)
+
+  // No stall ends just as this grace does, so both runs have the same late counters.
+  settings = Settings { ..usual, counters, length, grace: 2.001s }
+  all_charts = EventSettings { ..every_chart, lateness: 1s * (lateness % (10 * length + 1)) }
+  newest_only = EventSettings { ..all_charts, publishes_every_chart: false }
+  instant = run_with_slow_charts(input, settings, all_charts, 0s)
+  slow = run_with_slow_charts(input, settings, newest_only, 1s * seconds_to_chart)
+
+  expect slow.read_by == instant.read_by and slow.lost == instant.lost
+  charts = slow.charts.map(((_, chart)) => chart)
+  expect charts == instant.charts.map(((_, chart)) => chart).filter(chart => charts.has(chart))
+
+  // Each chart, or a newer one, waits only for the one that was already being worked out.
+  for (due, owed) in instant.charts {
+    expect slow.charts.any(((made, chart)) => {
+      chart.slice >= owed.slice and made <= due + 2s * seconds_to_chart
+    })
+  }
 }

@@ -58,6 +58,29 @@ def test_slow_program_gets_the_final_chart():
     assert charts[-1]["final"] and charts[-1]["slice"] == FIRST_SLICE + 4999
 
 
+def test_slow_program_gets_some_of_the_printed_charts():
+    with open("slow", "w") as program:
+        program.write("#!/bin/sh\nsleep 0.05\nexec cat\n")
+    os.chmod("slow", 0o755)
+
+    # There are gaps longer than the window, and stragglers that are too old for any chart.
+    random.seed(3)
+    lines, second = [], 0
+    for _ in range(300_000):
+        second += 5000 if random.random() < 0.0001 else random.random() < 0.2
+        lines.append(read_at(random.randrange(200), second - int(random.random() ** 20 * 2500)))
+
+    runs = []
+    for publish in ["", "--publish ./slow"]:
+        worker = replay(f"--window 200 --grace 9s {publish}", lines)
+        output, log = worker.communicate(timeout=120)
+        runs.append((output.splitlines(), log.splitlines()[-1], worker.returncode))
+    (printed, *ending), (given, *given_ending) = runs
+    assert given_ending == ending and ending[0].startswith(b"trending: lines lost in all: ")
+    assert given == sorted(set(given) & set(printed), key=printed.index)
+    assert 1 < len(given) < len(printed) and given[-1] == printed[-1]
+
+
 def test_replay_stops_when_its_reader_goes():
     worker = replay("", one_read_in_each_slice())
     worker.stdout.readline()
@@ -167,6 +190,7 @@ def test_endless_stragglers_take_no_more_memory():
 
 test_slow_reader_gets_every_chart()
 test_slow_program_gets_the_final_chart()
+test_slow_program_gets_some_of_the_printed_charts()
 test_replay_stops_when_its_reader_goes()
 test_rejections_are_logged_without_a_chart()
 test_shuffled_flood_agrees_with_exact_counts()
