@@ -15,9 +15,10 @@
    mode, a counter may start another tally for a slice that it has handed in, each within that limit.
 5. A late counter never holds up a chart beyond the time that it's allowed, and a chart that lacks its
    events says that it's partial.
-6. A slow publisher never holds up the counting. The next chart that a `--publish` program gets is the
-   newest. A slow reader of standard output isn't promised that, and first gets those in its pipe.
-   The exception is standard output with `--event-time`, which gets every chart, and slows the worker.
+6. Neither a slow publisher nor a chart that's slow to work out holds up the counting. The next chart
+   that a `--publish` program gets is the newest that's been worked out. A slow reader of standard
+   output isn't promised that, and first gets those in its pipe. The exception is standard output with
+   `--event-time`, which gets every chart, and slows the worker.
 7. A log that nobody reads holds up neither the counting nor the charts.
 8. No title over 512 bytes is ever tracked or published.
 9. Every line that was read is either counted by some chart or reported as lost, once, and never both.
@@ -31,6 +32,8 @@
 13. With `--round N`, every `low`, `high` and `others_at_most` that's published is a multiple of N, and
     is less than N away from its unrounded value.
 14. Rounding never changes which titles are listed, or their order.
+15. Whichever charts a `--publish` program misses, those that it gets are right, and just the same
+    events are reported as lost.
 
 ## Other rules that a user would notice
 - A title can't be empty, and is compared byte for byte. To rank episodes, put the episode in it.
@@ -46,8 +49,8 @@
   for both reads and likes.
 - A late counter's events join their own slice in later charts, unless that slice has expired.
 - When the counters can't keep up, the worker reads more slowly, and drops nothing from its queue.
-- Being shown as `pending` isn't being counted, but a chart that a slow publisher skipped has counted
-  its lines.
+- Being shown as `pending` isn't being counted, but a chart that the publisher missed has counted its
+  lines. With `--event-time`, that's so even if the chart was never worked out.
 - The total of lost lines is logged as soon as the final chart is made, even after a failure or a
   signal. That chart is published even if the input ended with a failed read.
 - Places go by the low end of the unrounded range, then by its high end, and then by title. A tie is

@@ -101,8 +101,10 @@ pipe, as in `tail -n 1000000 -F events.log | out/trending --event-time --publish
   rejected lines. Risers are only measured after that slice, so fewer than ten events have none.
 - An event is rejected if its time is before 1970, or more than `--lateness` ahead of the system's
   clock. Rejections are logged once in each slice of real time. Blank and rejected lines are never lost.
-- Standard output gets every chart, and a slow reader of it slows the worker down. A `--publish`
-  program still gets only the newest.
+- Standard output gets every chart, so a long window or a slow reader slows the worker down.
+- A `--publish` program is owed only the newest chart and the final one. The others may never be worked
+  out, which loses no event. Each that it gets has the events that standard output's would have, unless
+  either is partial.
 - A chart waits `--grace` of real time for late counters. The final one waits for up to the window's
   duration, and what they still hold then is lost.
 

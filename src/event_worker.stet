@@ -4,7 +4,8 @@
 //
 // From there the charts go through the outbox, as in src/worker.stet. The reader parses the lines
 // itself, since it can't tell otherwise which one closes a slice. It goes no further than that line
-// until it has what the chart needs, so no later event can get into the chart.
+// until it has what the chart needs, so no later event can get into the chart. Unless the publisher
+// is owed every chart, each order replaces any that the chart maker hasn't taken yet.
 import queue
 import tasks
 import ./chart { Chart, Period, Rules }
@@ -24,7 +25,8 @@ import ./worker { Settings, Totals, time_until }
 pub data EventSettings {
   lateness: Delay,
 
-  // Whether a slow publisher slows the worker down, instead of getting only the newest chart.
+  // Whether slow charts or a slow publisher slow the worker down. Otherwise only the newest chart
+  // is owed, and the others may never be worked out.
   publishes_every_chart: Bool,
 }
 
@@ -61,7 +63,7 @@ pub fn run<S: Owned, E: Copy>(
     worker.run_stages(
       settings.counters,
       () => tasks.cancel_when(
-        () => run_reader(settings, event_settings.lateness, open, read),
+        () => run_reader(settings, event_settings, open, read),
         () => mishaps.keep_logging(settings.slice),
       ),
       () => run_counter(settings.capacity, count),
@@ -73,17 +75,18 @@ pub fn run<S: Owned, E: Copy>(
   }
 }
 
-type Reader { settings: Settings, timeline: Timeline, books: Books }
+type Reader { settings: Settings, publishes_every_chart: Bool, timeline: Timeline, books: Books }
 
 fn run_reader<S: Owned, E>(
   settings: Settings,
-  lateness: Delay,
+  event_settings: EventSettings,
   open: fn() -> S fails E,
   read: fn(edit S) -> Lines? fails E,
 ) {
   var reader = Reader {
     settings,
-    timeline: Timeline.new(settings.slice, settings.length, lateness),
+    publishes_every_chart: event_settings.publishes_every_chart,
+    timeline: Timeline.new(settings.slice, settings.length, event_settings.lateness),
     books: Books.new(settings.length),
   }
 
@@ -147,7 +150,8 @@ fn Reader.end_input(edit self) {
   queue.close(orders)
 }
 
-// Closes the slices before `limit`. Waits while the chart maker is behind.
+// Closes the slices before `limit`. If every chart is owed, it waits while the chart maker is
+// behind. Otherwise each is still ordered, so the same events are lost whichever are worked out.
 fn Reader.order_charts(edit self, limit: Size, has_input_ended: Bool) {
   closed_at = Clock.monotonic()
   while @timeline.close_next(limit) is some(slice) {
@@ -165,6 +169,7 @@ fn Reader.order_charts(edit self, limit: Size, has_input_ended: Bool) {
 
     rules = Rules { ..@settings.rules, first_whole_slice: @timeline.first_whole_slice() }
     order = Order { window, rules, period: @timeline.period(slice), is_final }
+    if not @publishes_every_chart { _ = queue.try_pop(orders) }
     if not queue.put(orders, order) { panic("the queue is open until the last order") }
   }
 }
@@ -200,7 +205,8 @@ fn run_chart_maker(publishes_every_chart: Bool) {
       }
   }
 
-  // No order is skipped, and a chart waits for the publisher just when every one has to get there.
+  // Each order that's taken becomes a chart, which waits for the publisher just when every one has
+  // to get there.
   claim before queue.pop<Order>(_) { queue.pop<Order>.calls.size == Outbox.offer.calls.size }
   claim before Outbox.offer(_) {
     outbox.wait_for_room.calls.size

@@ -355,7 +355,7 @@ fn run_with_slow_charts(
       Mishaps = Record.new() {
     (read_by, _, charts) = tasks.all(
       () => {
-        run_reader(settings, event_settings.lateness, () => 0, next => read_sent(input, edit next))
+        run_reader(settings, event_settings, () => 0, next => read_sent(input, edit next))
         Clock.monotonic() - started
       },
       () => tasks.each_index(settings.counters, _ => {
@@ -390,9 +390,11 @@ test "slow charts hold up neither the sender nor the newest chart, and skipping 
 ) {
   set_time_limit(120s)
   sim.set_max_delay(0ms)
-  input = with_opening(opening, lines)
 
-  // No stall ends just as this grace does, so both runs have the same late counters.
+  // The same events have to be late in both runs. Several counters would race for the tally that a
+  // stall holds back, and no stall ends just as this grace does.
+  input = with_opening(opening, lines)
+    .map(sent => if counters == 1 { sent } else { Sent { ..sent, stall: none } })
   settings = Settings { ..usual, counters, length, grace: 2.001s }
   all_charts = EventSettings { ..every_chart, lateness: 1s * (lateness % (10 * length + 1)) }
   newest_only = EventSettings { ..all_charts, publishes_every_chart: false }
