@@ -188,6 +188,8 @@ one slice, which it *hands in* for the charts to use.
   too close before. Rounding to 1 changes nothing.
 
 **Publishing and logging** (src/worker.stet, src/event_worker.stet, src/outbox.stet, src/messages.stet)
+- With `--event-time`, a chart that's waiting to be worked out is dropped only when not every chart is
+  owed, and another is then ordered in its place. That it's owed on standard output is only tested.
 - Each chart that's made is left for the publisher unchanged, in place of any that's still waiting.
 - The publisher can take a chart only once, and isn't told to stop while one is waiting for it.
 - Only the logger writes to the log, and at most 1,000 messages wait for it. A `--publish` program
@@ -220,5 +222,8 @@ The worker panics if one of these fails, which only a bug could cause.
   Whole runs are compared with slow models, in simulation and in test/replay.py.
 - With `--event-time`, that standard output gets every chart, that rejections reach the log on time,
   and that endless stragglers take no more memory.
+- With `--event-time`, that charts that are slow to work out hold up neither the sender nor a
+  `--publish` program's newest chart, and that skipping them changes no other chart and no loss.
+  test/fresh.py times a live feed, a signal and a day's replay with the real program.
 - That a final chart does come, after the end of the input, a failed read or a signal.
 - Which chart each run of a `--publish` program gets, and what happens when it fails.

@@ -19,7 +19,7 @@ import ./summary { Capacity }
 import ./tally { Event, Rejection, Tally }
 import ./timed
 import ./timeline { Delay, Pile, Timeline }
-import ./window { Window }
+import ./window { Span, Window }
 import ./worker { Settings, Totals, time_until }
 
 pub data EventSettings {
@@ -153,14 +153,22 @@ fn Reader.end_input(edit self) {
 // Closes the slices before `limit`. If every chart is owed, it waits while the chart maker is
 // behind. Otherwise each is still ordered, so the same events are lost whichever are worked out.
 fn Reader.order_charts(edit self, limit: Size, has_input_ended: Bool) {
+  // An order is withdrawn only if it isn't owed, and only for a newer one, so the last never is.
+  claim if old @publishes_every_chart { withdraw_order never called }
+  claim after withdraw_order() returned _ { queue.put<Order> called }
+
   closed_at = Clock.monotonic()
   while @timeline.close_next(limit) is some(slice) {
     // One line may close thousands of slices, and this thread has other tasks.
     _ = tasks.yield_now()
     is_final = has_input_ended and slice == limit - 1
     patience = if is_final { @settings.slice * @settings.length } else { @settings.grace }
-    Mishaps.lose(@books.close(slice))
-    window = @collect(closed_at + patience)
+    @wait_for_counters(slice, closed_at + patience)
+
+    // The old order stays until the new one can be made, but has to go before the window changes.
+    // It shares the window's list of tallies, which would otherwise be copied for every slice.
+    if not @publishes_every_chart { withdraw_order() }
+    window = @collect(slice)
     if is_final { Mishaps.lose(window.pending_in(window.span())) }
 
     // These come first, so that a publisher that's stuck can't keep them from the log.
@@ -169,16 +177,24 @@ fn Reader.order_charts(edit self, limit: Size, has_input_ended: Bool) {
 
     rules = Rules { ..@settings.rules, first_whole_slice: @timeline.first_whole_slice() }
     order = Order { window, rules, period: @timeline.period(slice), is_final }
-    if not @publishes_every_chart { _ = queue.try_pop(orders) }
     if not queue.put(orders, order) { panic("the queue is open until the last order") }
   }
 }
 
-// Returns the window once the counters have counted all of its events, or at the deadline.
-fn Reader.collect(edit self, deadline: MonotonicTime) -> Window {
-  span = @books.window.span()
+// Drops the order that the chart maker hasn't taken yet, if there is one.
+fn withdraw_order() { _ = queue.try_pop(orders) }
+
+// Returns once the counters have counted all of the events for this slice's chart, or at the
+// deadline.
+fn Reader.wait_for_counters(self, charted: Size, deadline: MonotonicTime) {
+  span = Span { start: charted + 1 - @settings.length, end: charted + 1 }
   drafts.wait_for(span, @books.window.pending_in(span), time_until(deadline))
-  for tally in take Drafts.take_before(span.end) { @books.hand_in(Frozen.of(tally)) }
+}
+
+// Moves the window on to this slice, and returns it with all that has been counted.
+fn Reader.collect(edit self, charted: Size) -> Window {
+  Mishaps.lose(@books.close(charted))
+  for tally in take Drafts.take_before(charted + 1) { @books.hand_in(Frozen.of(tally)) }
   @books.snapshot().window
 }
 

@@ -24,8 +24,8 @@ pub type Window {
   // By slice, the lines that have been admitted and aren't in a tally here yet.
   pub readonly pending: Map<Int, Size> = Map(),
 
-  // These are frozen so that a copy of the window is cheap.
-  pub readonly tallies: List<Frozen<Tally>> = [],
+  // A copy of the window shares this list until one of them changes it, and the tallies even then.
+  pub readonly tallies: Frozen<List<Frozen<Tally>>> = Frozen.of([]),
 
   // Every admission so far, which is the truth that `pending` is judged by.
   pub readonly admissions: ProofOnly<List<Admission>> = proof_only([]),
@@ -161,7 +161,7 @@ pub fn Window.hand_in(edit self, take tally: Frozen<Tally>) {
   edit owed = @pending.get(tally.slice) else panic("a tally's lines have been admitted")
   owed -= tally.lines
   if owed == 0 { @pending.swap_remove(tally.slice) }
-  @tallies.push(tally)
+  @tallies.edit_value(tallies => tallies.push(tally))
 }
 
 // Closes every slice up to this one, which expires those that no longer fit in the window.
@@ -174,7 +174,7 @@ pub fn Window.close(edit self, last: Size) {
   }
 
   oldest = last + 1 - @length
-  @tallies.retain(tally => tally.slice >= oldest)
+  @tallies.edit_value(tallies => tallies.retain(tally => tally.slice >= oldest))
   @pending.retain((slice, _) => slice >= oldest)
   @open = last + 1
 }
