@@ -985,6 +985,76 @@ test "a publishing program's chart is rounded, and the log isn't" with scenarios
   })
 }
 
+// This is "달빛 12화" in decomposed Hangul.
+const decomposed_moon = "\u{1103}\u{1161}\u{11af}\u{1107}\u{1175}\u{11be} 12\u{1112}\u{116a}"
+
+test "a title's composed and decomposed reads add up, under its composed form" with scenarios {
+  arguments = each("", "--event-time")
+  with_tool(() => {
+    input = event_at("달빛 12화", "{midnight}").repeat(60)
+      + event_at(decomposed_moon, "{midnight}").repeat(40)
+      + event_at("탑 3화", "{midnight}").repeat(70)
+    ran = run_command(arguments, input: input)
+    [chart] = charts_in(ran.stdout) else panic("expected one chart")
+    expect ran.exit_code == 0 and chart.is_final
+    expect describe_board(chart.reads) == "170 [달빛 12화 100, 탑 3화 70, others 0]"
+  })
+}
+
+test "escapes are read before a title is composed, and case and width still differ" with scenarios {
+  arguments = each("", "--event-time")
+  with_tool(() => {
+    escaped = `\u1103\u1161\u11af\u1107\u1175\u11be 12\u1112\u116a`
+    input = event_at(decomposed_moon, "{midnight + 1s}").repeat(2)
+      + event_at("달빛 12화", "{midnight + 2s}").repeat(3)
+      + event_at(escaped, "{midnight + 3s}")
+      + event_at("탑 3화", "{midnight + 4s}").repeat(4)
+      + ["cafe\u{301}", "caf\u{e9}", "Caf\u{e9}", "\u{ff43}af\u{e9}"]
+        .map(title => event_at(title, "{midnight + 5s}", "like"))
+        .join("")
+    [chart] =
+      charts_in(run_command(arguments, input: input).stdout) else panic("expected one chart")
+    expect describe_board(chart.reads) == "10 [달빛 12화 6, 탑 3화 4, others 0]"
+    expect describe_board(chart.likes)
+      == "4 [caf\u{e9} 2, Caf\u{e9} 1?, \u{ff43}af\u{e9} 1, others 0]"
+  })
+}
+
+test "a title doesn't rise by changing its form, and is ordered by its composed one"
+    with scenarios {
+  with_tool(() => {
+    input = reads_at("a@01").repeat(10)
+      + event_at(decomposed_moon, "{midnight + 12s}").repeat(3)
+      + event_at("달빛 12화", "{midnight + 22s}").repeat(3)
+      + event_at("\u{1110}\u{1161}\u{11b8} 3\u{1112}\u{116a}", "{midnight + 23s}")
+      + reads_at("a@32")
+    ran = run_command("--event-time --window 2 --rise 1", input: input)
+    expect ran.exit_code == 0
+      and describe(ran.stdout) == [
+        "#0, 0s to 10s: 10 [a 10, others 0]",
+        "#1, 0s to 20s: 13 [a 10, 달빛 12화 3, others 0]",
+        "#2, 10s to 30s: 7 [달빛 12화 6, 탑 3화 1, others 0] rising [탑 3화 1, others 0]{no_likes_rising}",
+        "#3, 20s to 40s: 5 [달빛 12화 3, a 1?, 탑 3화 1, others 0]",
+      ]
+  })
+}
+
+test "the limit of 512 bytes is on a title's composed form" with scenarios {
+  arguments = each("--counters 1", "--event-time")
+  with_tool(() => {
+    syllable = "\u{1103}\u{1161}\u{11af}"
+    longest = "달".repeat(170) + "ab"
+
+    // The last has 258 bytes as it's written, and twice as many in NFC.
+    titles = [syllable.repeat(170) + "ab", longest, syllable.repeat(171), "\u{958}".repeat(86)]
+    ran = run_command(arguments, input: titles.map(title => event_at(title, "{midnight}")).join(""))
+    expect charts_in(ran.stdout).map(chart => describe_board(chart.reads))
+      == ["2 [{longest} 2, others 0]"]
+    expect ran.exit_code == 1
+      and ran.stderr.starts_with(`trending: line 3: "title": can't be over 512 bytes (2 rejected`)
+  })
+}
+
 // The rest of this file compares the printed chart with a plain count of the same input.
 table Episode | title: Str {
   blade       | "검"
