@@ -2,6 +2,7 @@
 import exec { Script }
 import json
 import tasks
+import unicode
 import unix { SignalKind }
 import server/scenarios { CommandResult, HostProcess, run_command, start_command }
 import ./chart { Board, Chart }
@@ -1052,6 +1053,53 @@ test "the limit of 512 bytes is on a title's composed form" with scenarios {
       == ["2 [{longest} 2, others 0]"]
     expect ran.exit_code == 1
       and ran.stderr.starts_with(`trending: line 3: "title": can't be over 512 bytes (2 rejected`)
+  })
+}
+
+// Pieces of a title, which compose with their neighbors, change places or change size.
+table Piece      | text: Str {
+  letter         | "e"
+  accented       | "\u{e9}"
+  acute          | "\u{301}"
+  dot_below      | "\u{323}"
+  initial        | "\u{1103}"
+  vowel          | "\u{1161}"
+  last_consonant | "\u{11af}"
+  syllable       | "다"
+  angstrom       | "\u{212b}"
+  never_composed | "\u{958}"
+  long           | "달빛달빛달빛달빛달빛달빛달빛달빛달빛달빛달빛달빛달빛달빛달빛달빛달빛달빛달빛달빛달빛"
+}
+
+type Spelling = as_drawn | composed | decomposed
+
+fn Spelling.of(self, title: Str) -> Text {
+  match self {
+    :as_drawn => title
+    :composed => unicode.nfc(title)
+    :decomposed => unicode.nfd(title)
+  }
+}
+
+test "how each read's title is spelled never changes a chart" (
+  titles: [List<Piece>; 3],
+  spellings: [Spelling; 9],
+) with scenarios {
+  set_time_limit(120s)
+  arguments = each("--counters 1", "--event-time")
+  with_tool(() => {
+    var mixed = "", composed = ""
+    for at, spelling in spellings {
+      title = titles[at % 3].map(piece => piece.text).join("")
+      mixed.add(event_at(spelling.of(title), "{midnight}"))
+      composed.add(event_at(unicode.nfc(title), "{midnight}"))
+    }
+
+    ran = run_command(arguments, input: mixed)
+    expected = run_command(arguments, input: composed)
+    expect ran.exit_code == expected.exit_code and ran.stderr == expected.stderr
+    expect charts_in(ran.stdout).map(chart => chart.reads)
+      == charts_in(expected.stdout).map(chart => chart.reads)
   })
 }
 

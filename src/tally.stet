@@ -1,5 +1,6 @@
 // What one counter has counted in one time slice, and the lines of input that it counts.
 import json { Json }
+import unicode
 import ./summary { Capacity, Summary }
 
 pub const max_line_bytes = 64 * 1024
@@ -12,6 +13,13 @@ pub type Title = Text
 pub data Event { kind: Kind, title: Title }
 
 Event is Json
+
+// Composing a title can make it longer or shorter, so its size isn't judged as it's written.
+pub type WrittenTitle = Text where not it.is_empty(), "can't be empty"
+
+data WrittenEvent { kind: Kind, title: WrittenTitle }
+
+WrittenEvent is Json
 
 // Consecutive lines of input, which are all in one slice, with a line feed between each two.
 pub data Batch { slice: Size, first_line: Size, bytes: List<u8> }
@@ -45,9 +53,13 @@ spec fn event_in(line: [u8]) -> Event? {
   if is_too_long(line) or is_blank(line) { none } else { decoded(line) }
 }
 
-// Claims take the JSON library's word for what a line says.
+// Claims take the libraries' word for what a line says, and for its title's composed form.
 fn decoded(line: [u8]) -> Event? {
-  json.decode_strict<Event>(line, ignores_unknown_names: true) catch _ { return none }
+  written = json.decode_strict<WrittenEvent>(line, ignores_unknown_names: true) catch _ {
+    return none
+  }
+
+  Event { kind: written.kind, title: try Title.of(unicode.nfc(written.title)) }
 }
 
 spec fn is_bad(line: [u8]) -> Bool { not is_blank(line) and event_in(line) is none }

@@ -1,6 +1,7 @@
 // Events that say when they happened, as --event-time needs.
 import json { Json }
-import ./tally { Kind, Title, is_too_long, max_line_bytes }
+import unicode
+import ./tally { Kind, Title, WrittenTitle, is_too_long, max_line_bytes }
 
 pub type EventTime = Moment where it >= Moment.epoch(), "can't be before 1970"
 
@@ -8,11 +9,19 @@ pub data TimedEvent { kind: Kind, title: Title, at: EventTime }
 
 TimedEvent is Json
 
+pub data WrittenEvent { kind: Kind, title: WrittenTitle, at: EventTime }
+
+WrittenEvent is Json
+
 pub type Line = event(TimedEvent) | blank | rejected(Text)
 
-// Claims take the JSON library's word for what a line says.
+// Claims take the libraries' word for what a line says, and for its title's composed form.
 fn decoded(line: [u8]) -> TimedEvent? {
-  json.decode_strict<TimedEvent>(line, ignores_unknown_names: true) catch _ { return none }
+  written = json.decode_strict<WrittenEvent>(line, ignores_unknown_names: true) catch _ {
+    return none
+  }
+
+  TimedEvent { kind: written.kind, title: try Title.of(unicode.nfc(written.title)), at: written.at }
 }
 
 // `now` is the system's clock when the line was read.
