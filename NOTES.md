@@ -20,7 +20,7 @@
    output isn't promised that, and first gets those in its pipe. The exception is standard output with
    `--event-time`, which gets every chart, and slows the worker.
 7. A log that nobody reads holds up neither the counting nor the charts.
-8. No title over 512 bytes is ever tracked or published.
+8. No title over 512 bytes is ever tracked or published. The limit is on its composed form, NFC.
 9. Every line that was read is either counted by some chart or reported as lost, once, and never both.
    With `--event-time` that goes for every event, and blank and rejected lines are never lost.
 10. Risers are only ever measured over whole slices. With `--event-time`, that rules out the slice of
@@ -34,9 +34,11 @@
 14. Rounding never changes which titles are listed, or their order.
 15. Whichever charts a `--publish` program misses, those that it gets are right, and just the same
     events are reported as lost.
+16. Whether a title is written composed or decomposed never changes a chart.
 
 ## Other rules that a user would notice
-- A title can't be empty, and is compared byte for byte. To rank episodes, put the episode in it.
+- A title can't be empty. Its composed form, by Unicode 17, is compared and ordered byte for byte. To
+  rank episodes, put the episode in it.
 - An event's other fields are ignored, and a repeated event counts again.
 - Reads and likes are charted apart, and are never added up to one score.
 - Risers are ranked by their gain, and not by a ratio.

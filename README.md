@@ -5,8 +5,11 @@ titles and the fast risers, each with a range that holds its true count.
 
 ## Running it
 Build it with `stet build -o out/trending`. It reads events from standard input as they happen, a
-line of JSON for each, and prints a line of JSON for each chart. A title may have 512 bytes of UTF-8,
-once its escapes are read. An event with a longer one is rejected, and never shortened.
+line of JSON for each, and prints a line of JSON for each chart.
+
+A title is counted, ordered and published in Unicode's composed form, NFC, so it's the same title in
+composed and decomposed Hangul. Nothing else is merged: case and full-width letters still differ. That
+form may have 512 bytes of UTF-8. An event with a longer title is rejected, and never shortened.
 
 ```sh
 out/trending --top 2 <<'END'
@@ -123,7 +126,8 @@ The worker reads lines, counts them, makes charts and publishes them, and each o
 proved by itself. These gaps apply to all of the rules below:
 - Passing work from one stage to the next is mostly only tested. So a chart is proved true of the
   counts that reach it, but that every event gets that far, in the right slice, is only tested.
-- The proofs take the JSON library's word for what a line says, and stop before a chart's JSON.
+- The proofs take the libraries' word for what a line says and for a title's composed form, and stop
+  before a chart's JSON.
 
 A line is *recorded* under its slice before it goes to a counter. A *tally* is a counter's counts for
 one slice, which it *hands in* for the charts to use.
@@ -136,6 +140,8 @@ one slice, which it *hands in* for the charts to use.
 
 **Counting** (src/tally.stet, src/summary.stet)
 - A tally counts each event that it's given once, under its own kind and title.
+- In both modes, an event's title is the composed form of the one in its line. A line is rejected if
+  that form is over 512 bytes, and never for the size of its title as written.
 - It tracks at most `--capacity` titles of a kind, none over 512 bytes, and replaces only one with the
   smallest count. Its error is at most its number of events divided by the capacity.
 - Each line that a counter gets is taken once: as an event, as blank or as rejected. The rejection

@@ -3,7 +3,7 @@ import sim
 import system
 import ./helpers { check_losses }
 import ./messages { Backlog, Messages }
-import ./timed { TimedEvent }
+import ./timed { WrittenEvent }
 
 with Messages = Backlog.new(), Log = system.FakeLog.new(), Published = Shelf {}
 
@@ -31,7 +31,7 @@ fn lines_of(words: Str) -> Lines {
   lines = words.words().map(word => {
     (title, some(seconds)) = word.cut('@') else return copy word
     at = Moment.from_seconds(seconds.to_int() else panic("a time is a number"))
-    json.encode(TimedEvent { kind: :read, title, at })
+    json.encode(WrittenEvent { kind: :read, title, at })
   })
 
   Lines.new(1, lines.join("\n").bytes)

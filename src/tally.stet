@@ -7,19 +7,23 @@ pub const max_line_bytes = 64 * 1024
 
 pub type Kind = read | like
 
-pub type Title = Text
-  where not it.is_empty(), "can't be empty", it.size <= 512, "can't be over 512 bytes"
+// A title as it's counted and published, which is in Unicode's composed form.
+pub type Title = Text where not it.is_empty(), it.size <= 512
 
 pub data Event { kind: Kind, title: Title }
-
-Event is Json
 
 // Composing a title can make it longer or shorter, so its size isn't judged as it's written.
 pub type WrittenTitle = Text where not it.is_empty(), "can't be empty"
 
-data WrittenEvent { kind: Kind, title: WrittenTitle }
+pub data WrittenEvent { kind: Kind, title: WrittenTitle }
 
 WrittenEvent is Json
+
+// This is worded like the JSON library's reasons for rejecting a line.
+pub const title_too_long = `"title": can't be over 512 bytes`
+
+// Returns none if the composed form is too long.
+pub fn compose(written: WrittenTitle) -> Title? { Title.of(unicode.nfc(written)) }
 
 // Consecutive lines of input, which are all in one slice, with a line feed between each two.
 pub data Batch { slice: Size, first_line: Size, bytes: List<u8> }
@@ -137,11 +141,12 @@ fn Tally.add_line(edit self, line_number: Size, line: [u8]) {
   }
 
   // `json.decode` would read any half of a surrogate pair as U+FFFD, and so merge different titles.
-  event = json.decode_strict<Event>(line, ignores_unknown_names: true) catch e {
+  written = json.decode_strict<WrittenEvent>(line, ignores_unknown_names: true) catch e {
     return @reject(line_number, "{e}")
   }
 
-  @add_event(event)
+  title = compose(written.title) else return @reject(line_number, title_too_long)
+  @add_event(Event { kind: written.kind, title })
 }
 
 pub fn Tally.add_events(edit self, events: [Event]) {

@@ -55,10 +55,10 @@ test "a line that's too long is rejected even if it's blank" {
   expect tally_of([" ".repeat(65_537)]).rejected == 1
 }
 
-test "titles are compared byte for byte, once their escapes are read" {
+test "titles are compared byte for byte, once their escapes are read and they're composed" {
   titles = ["a", "A", "a ", "달", `\u1103\u1161\u11af`, `\ufffd`, `\ud83d\ude00`, "😀"]
   tally = tally_of([titles.map(title => `{"kind":"read","title":"` + title + `"}`).join("\n")])
-  expect tally.reads.slots.values().map(slot => slot.count) == [1, 1, 1, 1, 1, 1, 2]
+  expect tally.reads.slots.values().map(slot => slot.count) == [1, 1, 1, 2, 1, 2]
 }
 
 test "every line is accounted for, whatever its bytes" (bytes: List<u8>) {

@@ -1,13 +1,11 @@
 // Events that say when they happened, as --event-time needs.
 import json { Json }
 import unicode
-import ./tally { Kind, Title, WrittenTitle, is_too_long, max_line_bytes }
+import ./tally { Kind, Title, WrittenTitle, compose, is_too_long, max_line_bytes, title_too_long }
 
 pub type EventTime = Moment where it >= Moment.epoch(), "can't be before 1970"
 
 pub data TimedEvent { kind: Kind, title: Title, at: EventTime }
-
-TimedEvent is Json
 
 pub data WrittenEvent { kind: Kind, title: WrittenTitle, at: EventTime }
 
@@ -38,13 +36,14 @@ pub fn parse(line: [u8], now: Moment, lateness: Duration) -> Line {
 
   if line.size > max_line_bytes { return :rejected("the line is too long") }
   if line.trim().is_empty() { return :blank }
-  event = json.decode_strict<TimedEvent>(line, ignores_unknown_names: true) catch e {
+  written = json.decode_strict<WrittenEvent>(line, ignores_unknown_names: true) catch e {
     return :rejected("{e}")
   }
 
-  if event.at - now > lateness {
+  title = compose(written.title) else return :rejected(title_too_long)
+  if written.at - now > lateness {
     return :rejected("\"at\": can't be more than {lateness} ahead of the clock")
   }
 
-  :event(event)
+  :event(TimedEvent { kind: written.kind, title, at: written.at })
 }

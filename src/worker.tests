@@ -3,7 +3,7 @@ import sim
 import ./helpers { check_losses }
 import ./messages { Backlog }
 import ./ranking { Place, Ranking }
-import ./tally { Event, Kind }
+import ./tally { Event, Kind, WrittenEvent }
 
 with Messages = Backlog.new(), Log = system.FakeLog.new()
 
@@ -25,7 +25,7 @@ fn Shelf.add(edit self, at: Duration, take chart: Chart) { @charts.push((at, cha
 fn Shelf.all(self) -> List<(Duration, Chart)> { @charts }
 
 fn reads_of(titles: Str) -> Lines {
-  lines = titles.words().map(title => json.encode(Event { kind: :read, title }))
+  lines = titles.words().map(title => json.encode(WrittenEvent { kind: :read, title }))
   Lines.new(1, lines.join("\n").bytes)
 }
 
@@ -352,7 +352,8 @@ fn send(burst: Burst, started: MonotonicTime) -> Lines {
   for episode in burst.likes { events.push(Event { kind: :like, title: episode.name }) }
   if burst.stall is some(seconds) { events.push(Event { kind: :like, title: "slow{seconds}" }) }
   for event in events { Sent.add(second / 10, event) }
-  Lines.new(1, events.map(event => json.encode(event)).join("\n").bytes)
+  lines = events.map(event => json.encode(WrittenEvent { kind: event.kind, title: event.title }))
+  Lines.new(1, lines.join("\n").bytes)
 }
 
 fn sent_in(first: Int, last: Int) -> List<Event> {
