@@ -126,8 +126,7 @@ The worker reads lines, counts them, makes charts and publishes them, and each o
 proved by itself. These gaps apply to all of the rules below:
 - Passing work from one stage to the next is mostly only tested. So a chart is proved true of the
   counts that reach it, but that every event gets that far, in the right slice, is only tested.
-- The proofs take the libraries' word for what a line says and for a title's composed form, and stop
-  before a chart's JSON.
+- The proofs take the JSON library's word for what a line says, and stop before a chart's JSON.
 
 A line is *recorded* under its slice before it goes to a counter. A *tally* is a counter's counts for
 one slice, which it *hands in* for the charts to use.
@@ -140,8 +139,8 @@ one slice, which it *hands in* for the charts to use.
 
 **Counting** (src/tally.stet, src/summary.stet)
 - A tally counts each event that it's given once, under its own kind and title.
-- In both modes, an event's title is the composed form of the one in its line. A line is rejected if
-  that form is over 512 bytes, and never for the size of its title as written.
+- In both modes, a line's title is composed before it's counted, and before its size is judged. That
+  composing gives NFC is only tested.
 - It tracks at most `--capacity` titles of a kind, none over 512 bytes, and replaces only one with the
   smallest count. Its error is at most its number of events divided by the capacity.
 - Each line that a counter gets is taken once: as an event, as blank or as rejected. The rejection
@@ -212,6 +211,8 @@ The worker panics if one of these fails, which only a bug could cause.
 - The options and their defaults, and that they reach the counters and the charts.
 - Reading standard input, which JSON is an event, writing a chart's JSON, its `period`, the log and
   the exit codes. Generated input, split into reads of many sizes, is compared with a plain count.
+- That composing a title gives what the Unicode library does. Latin letters and Hangul syllables skip
+  the library for speed, and that's tried on every character. Runs with drawn spellings are compared.
 - All that the threads do together: that each line reaches exactly one counter and its tally is
   handed in, that a full queue slows the reader and loses nothing, that slices close on time, that
   neither a late counter nor a slow publisher holds up the charts, and that out-of-date charts are

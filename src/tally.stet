@@ -1,29 +1,17 @@
 // What one counter has counted in one time slice, and the lines of input that it counts.
 import json { Json }
-import unicode
 import ./summary { Capacity, Summary }
+import ./titles { Title, WrittenTitle }
 
 pub const max_line_bytes = 64 * 1024
 
 pub type Kind = read | like
 
-// A title as it's counted and published, which is in Unicode's composed form.
-pub type Title = Text where not it.is_empty(), it.size <= 512
-
 pub data Event { kind: Kind, title: Title }
-
-// Composing a title can make it longer or shorter, so its size isn't judged as it's written.
-pub type WrittenTitle = Text where not it.is_empty(), "can't be empty"
 
 pub data WrittenEvent { kind: Kind, title: WrittenTitle }
 
 WrittenEvent is Json
-
-// This is worded like the JSON library's reasons for rejecting a line.
-pub const title_too_long = `"title": can't be over 512 bytes`
-
-// Returns none if the composed form is too long.
-pub fn compose(written: WrittenTitle) -> Title? { Title.of(unicode.nfc(written)) }
 
 // Consecutive lines of input, which are all in one slice, with a line feed between each two.
 pub data Batch { slice: Size, first_line: Size, bytes: List<u8> }
@@ -57,13 +45,13 @@ spec fn event_in(line: [u8]) -> Event? {
   if is_too_long(line) or is_blank(line) { none } else { decoded(line) }
 }
 
-// Claims take the libraries' word for what a line says, and for its title's composed form.
+// Claims take the JSON library's word for what a line says, and `compose`'s for its title.
 fn decoded(line: [u8]) -> Event? {
   written = json.decode_strict<WrittenEvent>(line, ignores_unknown_names: true) catch _ {
     return none
   }
 
-  Event { kind: written.kind, title: try Title.of(unicode.nfc(written.title)) }
+  Event { kind: written.kind, title: try titles.compose(written.title) }
 }
 
 spec fn is_bad(line: [u8]) -> Bool { not is_blank(line) and event_in(line) is none }
@@ -145,7 +133,7 @@ fn Tally.add_line(edit self, line_number: Size, line: [u8]) {
     return @reject(line_number, "{e}")
   }
 
-  title = compose(written.title) else return @reject(line_number, title_too_long)
+  title = titles.compose(take written.title) else return @reject(line_number, titles.too_long)
   @add_event(Event { kind: written.kind, title })
 }
 

@@ -1,7 +1,7 @@
 // Events that say when they happened, as --event-time needs.
 import json { Json }
-import unicode
-import ./tally { Kind, Title, WrittenTitle, compose, is_too_long, max_line_bytes, title_too_long }
+import ./tally { Kind, is_too_long, max_line_bytes }
+import ./titles { Title, WrittenTitle }
 
 pub type EventTime = Moment where it >= Moment.epoch(), "can't be before 1970"
 
@@ -13,13 +13,13 @@ WrittenEvent is Json
 
 pub type Line = event(TimedEvent) | blank | rejected(Text)
 
-// Claims take the libraries' word for what a line says, and for its title's composed form.
+// Claims take the JSON library's word for what a line says, and `compose`'s for its title.
 fn decoded(line: [u8]) -> TimedEvent? {
   written = json.decode_strict<WrittenEvent>(line, ignores_unknown_names: true) catch _ {
     return none
   }
 
-  TimedEvent { kind: written.kind, title: try Title.of(unicode.nfc(written.title)), at: written.at }
+  TimedEvent { kind: written.kind, title: try titles.compose(written.title), at: written.at }
 }
 
 // `now` is the system's clock when the line was read.
@@ -40,7 +40,7 @@ pub fn parse(line: [u8], now: Moment, lateness: Duration) -> Line {
     return :rejected("{e}")
   }
 
-  title = compose(written.title) else return :rejected(title_too_long)
+  title = titles.compose(take written.title) else return :rejected(titles.too_long)
   if written.at - now > lateness {
     return :rejected("\"at\": can't be more than {lateness} ahead of the clock")
   }
