@@ -1,10 +1,7 @@
 # Notes
 
 ## Open questions about the spec
-- Should `--round` change `lead`? Its ticket says that rounding is only for show, and doesn't name
-  `lead`. But 23 and 21 reads are both published as 20 to 30 with `--round 10`, and rule 2 forbids
-  calling one of those certainly ahead. So leads are called from the rounded ranges, and such a lead
-  becomes `too_close`. Keeping the unrounded leads would mean changing rule 2 and SPEC.md.
+None.
 
 ## Rules that must always hold
 1. A title's true count is never outside the range that was published for it.
