@@ -121,6 +121,10 @@ hours, which make 1,081 charts, in 15 s. Stragglers start new tallies after each
 bounded by the square of `--window`, and not by the input. With every title different, and the times
 shuffled over the whole default window, it took 930 MB, and a second for each chart.
 
+With `--publish`, a day's log of a million reads refilled `--window 8640` in 2 s. Closing a slice still
+takes longer in a longer window, so with `--slice 1s --window 86400` it took 15 s. At 20,000 events a
+second with `--slice 100ms --window 6000`, live charts stayed under 2 s old, in 830 MB.
+
 ## What's proved
 The worker reads lines, counts them, makes charts and publishes them, and each of those stages is
 proved by itself. These gaps apply to all of the rules below:
@@ -177,8 +181,8 @@ one slice, which it *hands in* for the charts to use.
 - A list is in order, and has at most `--top` places. No title is in it twice or is over 512 bytes,
   and every `low` is above 0.
 - `rising` is there exactly when the chart isn't final, the window holds both periods, and neither
-  starts before the first whole slice. With no such slice it's null. Telling the chart which slice
-  that is is only tested.
+  starts before the first whole slice. With no such slice it's null. Passing that slice on to
+  the chart is only tested.
 - No range is wider than the *margin*, which is the pending lines plus the counters' error, over the
   slices that the list is made from. That error is at most their events divided by `--capacity`.
 - A clear leader can't be left out: `others_at_most` is at most the margin above the last place's
@@ -193,8 +197,9 @@ one slice, which it *hands in* for the charts to use.
   too close before. Rounding to 1 changes nothing.
 
 **Publishing and logging** (src/worker.stet, src/event_worker.stet, src/outbox.stet, src/messages.stet)
-- With `--event-time`, a chart that's waiting to be worked out is dropped only when not every chart is
-  owed, and another is then ordered in its place. That it's owed on standard output is only tested.
+- With `--event-time`, a chart that's waiting to be worked out is dropped only if the publisher
+  isn't owed every chart, and another then takes its place. That standard output is owed every chart,
+  and that the other one is newer, are only tested.
 - Each chart that's made is left for the publisher unchanged, in place of any that's still waiting.
 - The publisher can take a chart only once, and isn't told to stop while one is waiting for it.
 - Only the logger writes to the log, and at most 1,000 messages wait for it. A `--publish` program
