@@ -31,7 +31,8 @@ None.
 14. Rounding never changes which titles are listed, or their order.
 15. Whichever charts a `--publish` program misses, those that it gets are right, and just the same
     events are reported as lost.
-16. Whether a title is written composed or decomposed never changes a chart.
+16. Whether a title is written composed or decomposed never changes a chart, so long as its line stays
+    within 64 KiB. That limit keeps memory bounded, so it's on the line as it's written.
 
 ## Other rules that a user would notice
 - A title can't be empty. Its composed form, by Unicode 17, is compared and ordered byte for byte. To

@@ -1097,9 +1097,22 @@ test "how each read's title is spelled never changes a chart" (
 
     ran = run_command(arguments, input: mixed)
     expected = run_command(arguments, input: composed)
-    expect ran.exit_code == expected.exit_code and ran.stderr == expected.stderr
+    expect ran.exit_code == expected.exit_code
     expect charts_in(ran.stdout).map(chart => chart.reads)
       == charts_in(expected.stdout).map(chart => chart.reads)
+
+    // A title that's far too long may also take its line over 64 KiB, in just one spelling.
+    (reason, other_reason) = (`"title": can't be over 512 bytes`, "the line is too long")
+    expect ran.stderr.replace(other_reason, reason) == expected.stderr.replace(other_reason, reason)
+  })
+}
+
+test "a line's limit is on its bytes as they're written, however its title composes"
+    with scenarios {
+  with_tool(() => {
+    input = reads_of(decomposed_moon.replace(" ", "").repeat(3000))
+    ran = run_command("--counters 1", input: input)
+    expect ran.exit_code == 1 and ran.stderr.starts_with("trending: line 1: the line is too long")
   })
 }
 
