@@ -1,6 +1,7 @@
 #!/usr/bin/env python3
 # Times the charts that the built program, $PROGRAM, gives a --publish program, with --event-time
 # and windows that take a while to chart.
+import atexit
 import datetime
 import json
 import os
@@ -14,15 +15,18 @@ PROGRAM = os.environ["PROGRAM"]
 MIDNIGHT = 1_772_290_800
 
 
-# Notes when each chart comes, and kills a worker that's still running after a minute.
+# Notes when each chart comes, and kills a worker that's still running after a minute, or
+# after a test has failed.
 class Run:
     def __init__(self, options, stdin=subprocess.PIPE):
         command = [PROGRAM, "--event-time", *options.split()]
         self.worker = subprocess.Popen(command, stdin=stdin, stdout=subprocess.PIPE)
+        atexit.register(self.worker.kill)
         self.charts = []
-        self.listener = threading.Thread(target=self.listen)
+        self.listener = threading.Thread(target=self.listen, daemon=True)
         self.listener.start()
         self.killer = threading.Timer(60, self.worker.kill)
+        self.killer.daemon = True
         self.killer.start()
 
     def listen(self):
