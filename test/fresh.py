@@ -15,6 +15,38 @@ PROGRAM = os.environ["PROGRAM"]
 MIDNIGHT = 1_772_290_800
 
 
+# Measures time by the system's clock, leaving out each gap of over a second in which the machine
+# was paused or the clock was set forward. Its thread never waits for a worker, so one that's slow or
+# stuck makes no gap.
+class Stopwatch:
+    def __init__(self):
+        self.gaps = []
+        self.last_seen = time.time()
+        self.lock = threading.Lock()
+        threading.Thread(target=self.watch, daemon=True).start()
+
+    def watch(self):
+        while True:
+            time.sleep(0.05)
+            self.look_for_gap()
+
+    def look_for_gap(self):
+        with self.lock:
+            now = time.time()
+            if now - self.last_seen > 1:
+                self.gaps.append((self.last_seen, now))
+                print(f"the clock skipped {now - self.last_seen:.1f} s", flush=True)
+            self.last_seen = now
+
+    def between(self, start, end):
+        self.look_for_gap()  # After a pause, the caller may wake before the watching thread.
+        skipped = sum(max(0, min(end, to) - max(start, since)) for since, to in self.gaps)
+        return end - start - skipped
+
+
+stopwatch = Stopwatch()
+
+
 # Notes when each chart comes, and kills a worker that's still running after a minute, or
 # after a test has failed.
 class Run:
@@ -76,15 +108,18 @@ def test_live_charts_are_fresh_with_a_full_window():
     while tick < time.time() * 10 - 1:
         run.send(ticks[tick % 50], tick / 10 + 0.05)
         tick += 1
-    live = range(tick, tick + 100)
-    for tick in live:
+    first_live = tick
+    while stopwatch.between(first_live / 10, tick / 10) < 10:
         time.sleep(max(0, tick / 10 + 0.05 - time.time()))
         run.send(ticks[tick % 50], tick / 10 + 0.05)
-        assert time.time() < tick / 10 + 5, "the sender was held up"
+        delay = stopwatch.between(tick / 10, time.time())
+        assert delay < 5, f"the sender was held up for {delay:.1f} s at tick {tick - first_live}"
+        tick += 1
     run.worker.stdin.close()
 
     assert events_in(run.final_chart()) == 12_000_000
-    ages = [c["came"] - (c["slice"] + 1) / 10 for c in run.charts if c["slice"] in live]
+    live = [chart for chart in run.charts if chart["slice"] >= first_live]
+    ages = [stopwatch.between((chart["slice"] + 1) / 10, chart["came"]) for chart in live]
     assert len(ages) > 1 and max(ages) < 5, ages
 
 
@@ -116,7 +151,8 @@ def check_refill(seconds_late):
     with open("day") as day:
         final = Run("--window 8640 --publish ./upload", day).final_chart()
     assert events_in(final) == 1_036_800
-    assert final["came"] - started < 15, final["came"] - started
+    took = stopwatch.between(started, final["came"])
+    assert took < 15, took
 
 
 def test_day_is_refilled_in_seconds():
