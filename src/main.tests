@@ -862,6 +862,94 @@ test "the largest options work with --event-time" with scenarios {
   })
 }
 
+test "a slice stays open for the lateness, even if that's longer than a slice" with scenarios {
+  with_tool(() => {
+    input = reads_at("a@01 b@24 a@02 b@25 a@03")
+    ran = run_command("--event-time --window 3 --lateness 15s", input: input)
+    expect ran.exit_code == 0
+      and describe(ran.stdout) == [
+        "#0, 0s to 10s: 2 [a 2, others 0]",
+        "#1, 0s to 20s: 3 [a 3, others 0]",
+        "#2, 0s to 30s: 5 [a 3, b 2, others 0]",
+      ]
+  })
+}
+
+test "a time may be written in several ways, and a line may end in CR LF" with scenarios {
+  with_tool(() => {
+    input = [
+      `{"kind":"read","title":"a","at":"2026-03-01 00:00:01+09"}`,
+      `{"user":7,"at":"2026-03-01T00:00:02+0900","title":"a","kind":"like"}`,
+      `{"kind":"read","title":"a","at":"2026-02-28T15:00:09.9999999Z"}`,
+    ].join("\r\n")
+    ran = run_command("--event-time", input: input)
+    expect ran.exit_code == 0
+      and describe(ran.stdout) == ["#0, 0s to 10s: 2 [a 2, others 0]; likes 1 [a 1, others 0]"]
+  })
+}
+
+test "a title that lost its slot in one slice has a wider range in later charts" with scenarios {
+  with_tool(() => {
+    input = reads_at("a@01 a@01 a@01 b@02 c@03 b@12 b@13")
+    ran = run_command("--event-time --counters 1 --capacity 2", input: input)
+    expect ran.exit_code == 0
+      and describe(ran.stdout) == [
+        "#0, 0s to 10s: 5 [a 3, c 1-2?, others 1]",
+        "#1, 0s to 20s: 7 [a 3?, b 2-3?, c 1-2?, others 1]",
+      ]
+  })
+}
+
+test "with a window of 11, risers compare two slices with the two before them" with scenarios {
+  with_tool(() => {
+    var input = steady_feed([1], 10)
+    for minute, likes in [0, 1, 2, 2, 0] {
+      at = midnight + 1m * (minute + 1) + 15s
+      input += event_at("a", "{at}") + event_at("b", "{at + 1s}", "like").repeat(likes)
+    }
+
+    ran = run_command("--event-time --slice 1m --window 11", input: input)
+    charts = charts_in(ran.stdout)
+    expect ran.exit_code == 0
+      and charts.map(chart => chart.slice - 29_538_180) == [0, 1, 2, 3, 4, 5]
+    expect charts.map(chart => "{describe_board(chart.reads)}; {describe_board(chart.likes)}") == [
+      "10 [a 10, others 0]; 0 [others 0]",
+      "11 [a 11, others 0]; 0 [others 0]",
+      "12 [a 12, others 0]; 1 [b 1, others 0]",
+      "13 [a 13, others 0]; 3 [b 3, others 0]",
+      "14 [a 14, others 0] rising [others 0]; 5 [b 5, others 0] rising [b 3, others 0]",
+      "15 [a 15, others 0]; 5 [b 5, others 0]",
+    ]
+  })
+}
+
+test "both modes reject the same lines, and each says whose rejections it has added up"
+    with scenarios {
+  (arguments, whose) =
+    each(("--counters 1", "by this counter"), ("--event-time", "from this line on"))
+  with_tool(() => {
+    input = reads_at("a@01")
+      + "\n"
+      + reads_at(`a\ud83d@02`)
+      + event_at("a", "{midnight + 3s}", "share")
+      + reads_at("a@04")
+    ran = run_command(arguments, input: input)
+    expect ran.exit_code == 1
+    expect charts_in(ran.stdout).map(chart => describe_board(chart.reads)) == ["2 [a 2, others 0]"]
+    [first, total] = ran.stderr.lines() else panic("expected two messages")
+    expect first.starts_with("trending: line 3: ") and first.ends_with(" (2 rejected {whose})")
+    expect total == "trending: lines rejected in all: 2"
+  })
+}
+
+test "with --event-time, losing the final chart outranks a rejected line" with scenarios {
+  with_tool(() => {
+    Exec.register("upload", Script { steps: [:read_to_end], code: 7 })
+    ran = run_command("--event-time --publish upload", input: reads_at("a@01") + "\{}\n")
+    expect ran.exit_code == 3 and ran.stdout == "" and ran.stderr.contains("can't publish a chart")
+  })
+}
+
 test "--round widens a range to multiples, and leaves `events` alone" with scenarios {
   with_tool(() => {
     ran = run_command("--round 10", input: reads_of("a").repeat(23))
