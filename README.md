@@ -151,7 +151,7 @@ one slice, which it *hands in* for the charts to use.
   that's kept for the log is the tally's first, with its line's number. With `--event-time`, counting
   and numbering the rejected lines is only tested.
 
-**Event time** (src/timed.stet, src/timeline.stet)
+**Event time** (src/events.stet, src/timeline.stet)
 - A line of at most 64 KiB is accepted exactly when it's an event whose time is from 1970 up to
   `--lateness` ahead of the clock.
 - A time is late enough to close a slice exactly when it's at or after the slice's end plus the lateness.

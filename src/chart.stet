@@ -1,7 +1,7 @@
 // What the worker publishes about the window, each time that a slice closes.
 import json { Json }
+import ./events { Kind }
 import ./ranking { MaxPlaces, Ranking, RoundingStep }
-import ./tally { Kind }
 import ./window { Length, Span, Window, true_count, true_total }
 
 // Risers compare the newest `rise_slices` with as many slices before them. The input may lack

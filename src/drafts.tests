@@ -1,5 +1,5 @@
 import cores
-import ./tally { Event }
+import ./events { Event }
 
 with Drafts = Rack.new()
 

@@ -10,14 +10,14 @@ import queue
 import tasks
 import ./chart { Chart, Period, Rules }
 import ./drafts { Drafts, Rack }
+import ./events { Event }
 import ./ledger { Books }
 import ./lines { Lines }
 import ./messages
 import ./mishaps { Mishaps, Record }
 import ./outbox { Newest, Outbox }
 import ./summary { Capacity }
-import ./tally { Event, Rejection, Tally }
-import ./timed
+import ./tally { Rejection, Tally }
 import ./timeline { Delay, Pile, Timeline }
 import ./window { Span, Window }
 import ./worker { Settings, Totals, time_until }
@@ -108,20 +108,23 @@ fn Reader.add_lines(edit self, lines: Lines) {
   now = Clock.now()
   var line_number = lines.first
   for line in lines.bytes.split('\n') {
-    match take timed.parse(line, now, @timeline.lateness) {
-      :blank => {}
-      :rejected(reason) => Mishaps.reject(Rejection { line: line_number, reason })
-      :event(event) => {
-        limit = @timeline.open_at(event.at)
-        if limit > @timeline.open { @close_before(limit) }
-        if not @timeline.add(event) { Mishaps.lose(1) }
-      }
-    }
-
+    @add_line(line_number, line, now)
     line_number += 1
   }
 
   send(@admit_pile())
+}
+
+// This is inline since it runs for every line, on the one thread that reads them all.
+inline fn Reader.add_line(edit self, line_number: Size, line: [u8], now: Moment) {
+  parsed = events.parse_timed(line, now, @timeline.lateness) catch e {
+    return Mishaps.reject(Rejection { line: line_number, reason: take e.reason })
+  }
+
+  event = parsed else return
+  limit = @timeline.open_at(event.at)
+  if limit > @timeline.open { @close_before(limit) }
+  if not @timeline.add(event) { Mishaps.lose(1) }
 }
 
 fn Reader.admit_pile(edit self) -> Pile {

@@ -1,9 +1,9 @@
 import json
 import sim
 import system
+import ./events { WrittenTimedEvent }
 import ./helpers { check_losses }
 import ./messages { Backlog, Messages }
-import ./timed { WrittenEvent }
 
 with Messages = Backlog.new(), Log = system.FakeLog.new(), Published = Shelf {}
 
@@ -31,7 +31,7 @@ fn lines_of(words: Str) -> Lines {
   lines = words.words().map(word => {
     (title, some(seconds)) = word.cut('@') else return copy word
     at = Moment.from_seconds(seconds.to_int() else panic("a time is a number"))
-    json.encode(WrittenEvent { kind: :read, title, at })
+    json.encode(WrittenTimedEvent { kind: :read, title, at })
   })
 
   Lines.new(1, lines.join("\n").bytes)

@@ -1,7 +1,8 @@
 import ./chart { Chart }
 import ./counts { Counts }
+import ./events { Event, Kind }
 import ./summary { Capacity, Summary }
-import ./tally { Event, Kind, Tally }
+import ./tally { Tally }
 import ./window { Window }
 
 // Counts each stream of titles in a summary of its own, and merges those.

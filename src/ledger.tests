@@ -1,4 +1,5 @@
-import ./tally { Batch, Event }
+import ./events { Event }
+import ./tally { Batch }
 
 // Admits one line that isn't an event, and returns the tally that a counter would hand in.
 fn Books.admit_bad_line(edit self, by_clock: Size) -> Frozen<Tally> {

@@ -1,5 +1,9 @@
 // Cuts a stream of bytes into pieces of whole lines, in bounded memory.
-import ./tally { is_too_long, max_line_bytes }
+
+pub const max_line_bytes = 64 * 1024
+
+// The claims have their own copy of the limit, so that a slip in the code's is noticed.
+pub spec fn is_too_long(line: [u8]) -> Bool { line.size > 65_536 }
 
 // A piece of the input, with a line feed between each two lines. Lines are numbered from 1.
 pub type Lines { pub readonly first: Size, pub readonly count: Size, pub readonly bytes: List<u8> }

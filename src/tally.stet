@@ -1,17 +1,6 @@
-// What one counter has counted in one time slice, and the lines of input that it counts.
-import json { Json }
+// What one counter has counted in one time slice.
+import ./events { Event, Kind, event_in, is_bad }
 import ./summary { Capacity, Summary }
-import ./titles { Title, WrittenTitle }
-
-pub const max_line_bytes = 64 * 1024
-
-pub type Kind = read | like
-
-pub data Event { kind: Kind, title: Title }
-
-pub data WrittenEvent { kind: Kind, title: WrittenTitle }
-
-WrittenEvent is Json
 
 // Consecutive lines of input, which are all in one slice, with a line feed between each two.
 pub data Batch { slice: Size, first_line: Size, bytes: List<u8> }
@@ -35,26 +24,6 @@ pub type Tally {
   claim every method {
     @slice == old @slice and @reads.capacity == old @reads.capacity
   }
-
-// The claims have their own copy of the limit, so that a slip in the code's is noticed.
-pub spec fn is_too_long(line: [u8]) -> Bool { line.size > 65_536 }
-
-spec fn is_blank(line: [u8]) -> Bool { not is_too_long(line) and line.trim().is_empty() }
-
-spec fn event_in(line: [u8]) -> Event? {
-  if is_too_long(line) or is_blank(line) { none } else { decoded(line) }
-}
-
-// Claims take the JSON library's word for what a line says, and `compose`'s for its title.
-fn decoded(line: [u8]) -> Event? {
-  written = json.decode_strict<WrittenEvent>(line, ignores_unknown_names: true) catch _ {
-    return none
-  }
-
-  Event { kind: written.kind, title: try titles.compose(written.title) }
-}
-
-spec fn is_bad(line: [u8]) -> Bool { not is_blank(line) and event_in(line) is none }
 
 // The title of each event of this kind in the lines, in order.
 spec fn titles_in(lines: [[u8]], kind: Kind) -> [Text] {
@@ -122,19 +91,8 @@ fn Tally.add_line(edit self, line_number: Size, line: [u8]) {
     @first_rejection == old @first_rejection
   }
 
-  if line.size > max_line_bytes { return @reject(line_number, "the line is too long") }
-  if line.trim().is_empty() {
-    @lines += 1
-    return
-  }
-
-  // `json.decode` would read any half of a surrogate pair as U+FFFD, and so merge different titles.
-  written = json.decode_strict<WrittenEvent>(line, ignores_unknown_names: true) catch e {
-    return @reject(line_number, "{e}")
-  }
-
-  title = titles.compose(take written.title) else return @reject(line_number, titles.too_long)
-  @add_event(Event { kind: written.kind, title })
+  parsed = events.parse(line) catch e { return @reject(line_number, e.reason) }
+  if parsed is some(event) { @add_event(event) } else { @lines += 1 }
 }
 
 pub fn Tally.add_events(edit self, events: [Event]) {

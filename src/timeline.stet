@@ -1,9 +1,8 @@
 // Decides, from the events' times and their order alone, which slice each one joins, when a slice
 // closes, and whether it gets a chart. Slices are numbered from 1970.
 import ./chart { Period }
+import ./events { Event, EventTime, TimedEvent }
 import ./schedule { SliceDuration }
-import ./tally { Event }
-import ./timed { EventTime, TimedEvent }
 import ./window { Length }
 
 // The input begins in the slice of the latest time among this many of its first events, since the

@@ -1,8 +1,9 @@
 // The rolling window: the tallies of the slices that haven't expired, and how many lines the
 // counters still owe for each. Slices are numbered from 0.
 import ./counts { Counts }
+import ./events { Kind }
 import ./summary { Capacity, error_is_small, occurrences }
-import ./tally { Kind, Tally }
+import ./tally { Tally }
 
 pub type Length = Int where 1 <= it
 

@@ -1,9 +1,9 @@
 import json
 import sim
+import ./events { Event, Kind, WrittenEvent }
 import ./helpers { check_losses }
 import ./messages { Backlog }
 import ./ranking { Place, Ranking }
-import ./tally { Event, Kind, WrittenEvent }
 
 with Messages = Backlog.new(), Log = system.FakeLog.new()
 

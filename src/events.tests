@@ -1,7 +1,10 @@
 const now = Moment.from_seconds(1_772_290_800)  // Midnight in Korea, on 1 March 2026.
 
-fn parse_at(at: Str) -> Line {
-  parse(`{"kind":"read","title":"a","at":` + at + `}`, now, 2s)
+fn line_at(at: Str) -> Text { `{"kind":"read","title":"a","at":` + at + `}` }
+
+fn reason_for(line: Str) -> Text {
+  _ = parse_timed(line, now, 2s) catch e { return e.reason }
+  panic("expected a rejection")
 }
 
 test "a time is read with its zone" {
@@ -13,7 +16,7 @@ test "a time is read with its zone" {
     (`"2026-02-28T15:00:02Z"`, now + 2s),
     (`"1970-01-01T09:00:00+09:00"`, Moment.epoch()),
   )
-  expect parse_at(at) == :event(TimedEvent { kind: :read, title: "a", at: expected })
+  expect parse_timed(line_at(at), now, 2s) == TimedEvent { kind: :read, title: "a", at: expected }
 }
 
 test "a time that's unreadable, before 1970 or too far ahead is rejected by name" {
@@ -32,20 +35,20 @@ test "a time that's unreadable, before 1970 or too far ahead is rejected by name
     `"2026-02-28T15:00:02.000001Z"`,
     `"9999-12-31T23:59:59Z"`,
   )
-  expect parse_at(at) is :rejected(reason) and reason.starts_with(`"at": `)
+  expect reason_for(line_at(at)).starts_with(`"at": `)
 }
 
 test "an event needs a time" {
-  expect parse(`{"kind":"read","title":"a"}`, now, 2s) == :rejected(`"at": is needed`)
+  expect reason_for(`{"kind":"read","title":"a"}`) == `"at": is needed`
 }
 
 test "a good time doesn't excuse a bad title" {
   (title, why) = each(("", "empty"), (`a\ud83d`, "surrogate"), ("x".repeat(513), "512"))
   line = `{"kind":"read","title":"` + title + `","at":"2026-02-28T15:00:00Z"}`
-  expect parse(line, now, 2s) is :rejected(reason) and reason.contains(why)
+  expect reason_for(line).contains(why)
 }
 
 test "a blank line is passed over, unless it's too long" {
-  expect parse(each("", " \r", " ".repeat(65_536)), now, 2s) == :blank
-  expect parse(" ".repeat(65_537), now, 2s) == :rejected("the line is too long")
+  expect parse_timed(each("", " \r", " ".repeat(65_536)), now, 2s) is none
+  expect reason_for(" ".repeat(65_537)) == "the line is too long"
 }
