@@ -14,13 +14,13 @@ import ./events { Event }
 import ./ledger { Books }
 import ./lines { Lines }
 import ./messages
-import ./mishaps { Mishaps, Record }
+import ./mishaps { Mishaps, Record, Totals }
 import ./outbox { Newest, Outbox }
 import ./summary { Capacity }
 import ./tally { Rejection, Tally }
 import ./timeline { Delay, Pile, Timeline }
 import ./window { Span, Window }
-import ./worker { Settings, Totals, time_until }
+import ./worker { Settings, time_until }
 
 pub data EventSettings {
   lateness: Delay,
@@ -71,7 +71,7 @@ pub fn run<S: Owned, E: Copy>(
       publish,
     )
 
-    Totals { rejected: Mishaps.rejected_lines(), lost: Mishaps.lost_lines() }
+    Mishaps.totals()
   }
 }
 
@@ -176,7 +176,7 @@ fn Reader.order_charts(edit self, limit: Size, has_input_ended: Bool) {
 
     // These come first, so that a publisher that's stuck can't keep them from the log.
     mishaps.log_losses()
-    if is_final { messages.add_total_lost(Mishaps.lost_lines()) }
+    if is_final { mishaps.log_total_lost() }
 
     rules = Rules { ..@settings.rules, first_whole_slice: @timeline.first_whole_slice() }
     order = Order { window, rules, period: @timeline.period(slice), is_final }

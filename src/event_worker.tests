@@ -376,7 +376,7 @@ fn run_with_slow_charts(
       },
     )
 
-    Outcome { charts, lost: Mishaps.lost_lines(), read_by }
+    Outcome { charts, lost: Mishaps.totals().lost, read_by }
   }
 }
 

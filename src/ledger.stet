@@ -7,26 +7,28 @@ import ./window { Admission, Length, Span, Window, lines_in }
 // This is woken when a tally comes in, and when the input ends.
 pub const progress = tasks.Notify.new()
 
+spec data Total { lines: Int }
+
 pub type Books {
   pub readonly window: Window,
 
   // The newest slice in which lines were admitted or the input ended.
   newest_slice: Size = 0,
   has_input_ended: Bool = false,
-  rejected: Size = 0,
 
   // The window's tallies that haven't been in a chart yet.
   uncharted: List<Frozen<Tally>> = [],
 
-  // The lines whose slice expired before any chart had counted them.
-  lost: Size = 0,
+  // The lines whose slice expired before any chart had counted them. `close` gives them to its
+  // caller to report, so only the claims need their sum.
+  lost: ProofOnly<Total> = proof_only(Total { lines: 0 }),
 
   // Each tally that has been in a chart, once, which is the truth that `lost` is judged by.
   charted: ProofOnly<List<Frozen<Tally>>> = proof_only([]),
 }
   // Each line of an expired slice was either counted by a chart or lost, and never both.
   claim @window.admitted(0, @window.open - @window.length)
-    == lines_in(@charted, 0, @window.open - @window.length) + @lost
+    == lines_in(@charted, 0, @window.open - @window.length) + @lost.lines
   claim every span: Span {
     if span.start >= @window.open - @window.length {
       @window.handed_in(span.start, span.end)
@@ -36,13 +38,12 @@ pub type Books {
   claim every tally in @charted { tally.slice < @window.open }
   claim every tally in @uncharted { tally.slice >= @window.open - @window.length }
   claim every method except [snapshot] { identical(@charted, old @charted) }
-  claim every method except [close] { @lost == old @lost }
+  claim every method except [close] { @lost.lines == old @lost.lines }
   claim every admission in @window.admissions { admission.slice <= @newest_slice }
   claim every method except [admit, admit_to, end_input] { @newest_slice == old @newest_slice }
   claim every method except [end_input] { @has_input_ended == old @has_input_ended }
   claim every method except [admit, admit_to] { @window.admissions == old @window.admissions }
   claim every method except [close] { @window.open == old @window.open }
-  claim every method except [hand_in] { @rejected == old @rejected }
   // A slice is closed early once it's known to be the last, so nothing may undo that.
   claim every method {
     every slice: Size {
@@ -61,8 +62,6 @@ pub locked port Ledger = Books {
   is_complete,
   is_finished_by,
   snapshot,
-  rejected_lines,
-  lost_lines,
 }
 
 // The input ended by this slice, and no counter has lines of a slice that hasn't expired.
@@ -78,7 +77,7 @@ spec fn has_every_line(window: Window) -> Bool {
 
 pub fn Books.new(length: Length) -> Books {
   claim result.window.length == length and result.window.admissions.is_empty()
-  claim not result.has_input_ended and result.newest_slice == 0 and result.rejected == 0
+  claim not result.has_input_ended and result.newest_slice == 0
   claim result.charted.is_empty()
 
   Books { window: Window.new(length) }
@@ -103,13 +102,10 @@ pub fn Books.admit_to(edit self, slice: Size, lines: Size) {
 }
 
 pub fn Books.hand_in(edit self, take tally: Frozen<Tally>) {
-  // Rejections count toward the exit code even if their slice has expired.
-  claim @rejected == old @rejected + old tally.rejected
   claim if old tally.slice >= @window.open - @window.length {
     identical(@window.tallies, old @window.tallies + [old tally])
   }
 
-  @rejected += tally.rejected
   if tally.slice >= @window.span().start { @uncharted.push(tally) }
   @window.hand_in(tally)
   progress.wake_all()
@@ -127,17 +123,18 @@ pub fn Books.end_input(edit self, by_clock: Size) {
 // Returns how many lines are lost with the slices that expire.
 pub fn Books.close(edit self, slice: Size) -> Size {
   require slice >= @window.open
-  claim @window.open == slice + 1 and @lost == old @lost + result
+  claim @window.open == slice + 1 and @lost.lines == old @lost.lines + result
 
   expiring = Span { start: @window.span().start, end: slice + 1 - @window.length }
   lost = @window.pending_in(expiring)
     + @uncharted.sum(tally => if expiring.has(tally.slice) { tally.lines } else { 0 })
-  prove @window.admitted(0, expiring.end) == lines_in(@charted, 0, expiring.end) + @lost + lost by {
+  prove @window.admitted(0, expiring.end)
+      == lines_in(@charted, 0, expiring.end) + @lost.lines + lost by {
     spans_add_up(@window, @charted, expiring.start, expiring.end)
   }
 
   @uncharted.retain(tally => tally.slice >= expiring.end)
-  @lost += lost
+  @lost = proof_only(Total { lines: @lost.lines + lost })
   @window.close(slice)
   lost
 }
@@ -176,7 +173,7 @@ pub fn Books.snapshot(edit self) -> Snapshot {
 
   // So by the final chart, each line has been counted by a chart or lost, and never both.
   claim if result.is_final {
-    @window.admitted(0, @window.open) == lines_in(@charted, 0, @window.open) + @lost
+    @window.admitted(0, @window.open) == lines_in(@charted, 0, @window.open) + @lost.lines
   } by {
     spans_add_up(@window, @charted, @window.open - @window.length, @window.open)
   }
@@ -185,7 +182,7 @@ pub fn Books.snapshot(edit self) -> Snapshot {
   // the closed slices.
   claim @window.admitted(0, @window.open)
       == lines_in(@charted, 0, @window.open)
-        + @lost
+        + @lost.lines
         + result.window.owed(@window.open - @window.length, @window.open) by {
     spans_add_up(@window, @charted, @window.open - @window.length, @window.open)
   }
@@ -195,10 +192,6 @@ pub fn Books.snapshot(edit self) -> Snapshot {
   @uncharted.retain(tally => tally.slice >= open)
   Snapshot { window: @window, is_final: @is_finished_by(@window.open - 1) }
 }
-
-pub fn Books.rejected_lines(self) -> Size { @rejected }
-
-pub fn Books.lost_lines(self) -> Size { @lost }
 
 proof fn spans_add_up(window: Window, tallies: [Frozen<Tally>], middle: Int, end: Int) {
   require middle <= end

@@ -37,14 +37,14 @@ test "input that ends as its slice closes ends in the next" {
   expect not books.snapshot().is_final and books.is_finished_by(1)
 }
 
-test "lines of an expired slice don't hold up the final chart, but their rejections count" {
+test "lines of an expired slice don't hold up the final chart" {
   var books = Books.new(1)
   late = books.admit_bad_line(0)
   books.end_input(0)
   expect books.close(1) == 1
   expect books.snapshot().is_final
   books.hand_in(late)
-  expect books.rejected_lines() == 1 and books.snapshot().window.tallies.is_empty()
+  expect books.snapshot().window.tallies.is_empty()
 }
 
 test "a straggler joins its closed slice, and is lost if no later chart counts it" {

@@ -10,6 +10,7 @@ import ./event_worker { EventSettings }
 import ./input { Input }
 import ./lines { Lines }
 import ./messages { Backlog, Messages }
+import ./mishaps { Totals }
 import ./publisher
 import ./ranking { MaxPlaces, RoundingStep }
 import ./schedule { SliceDuration }
@@ -17,7 +18,7 @@ import ./summary { Capacity }
 import ./tally { Tally }
 import ./timeline { Delay }
 import ./window { Length }
-import ./worker { CounterCount, Settings, Totals }
+import ./worker { CounterCount, Settings }
 
 const time_to_stop = 30s
 

@@ -41,16 +41,6 @@ pub fn Backlog.next(edit self) -> tasks.Next<LogLine>? {
   if @is_closed { :done } else { none }
 }
 
-pub fn add_losses(lines: Size) {
-  if lines > 0 {
-    Messages.add("lines that expired before any chart counted them: {lines}")
-  }
-}
-
-pub fn add_total_lost(lines: Size) {
-  if lines > 0 { Messages.add("lines lost in all: {lines}") }
-}
-
 // Logs each line that it finds, until the backlog is closed and empty.
 pub fn deliver() {
   while changed.wait_for_item(() => Messages.next()) is :ok(:ok(line)) {

@@ -22,5 +22,5 @@ test "a flood of mishaps gets two messages in each interval, and a quiet one get
     "trending: line 20001: bad (100 rejected from this line on)",
     "trending: lines that expired before any chart counted them: 200",
   ]
-  expect Mishaps.rejected_lines() == 200 and Mishaps.lost_lines() == 400
+  expect Mishaps.totals() == Totals { rejected: 200, lost: 400 }
 }

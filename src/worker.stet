@@ -7,12 +7,12 @@
 // done. Beside them, a logger writes their messages.
 import cores
 import queue
-import system
 import tasks
 import ./chart { Chart, Rules }
 import ./ledger { Books, Ledger, Snapshot, progress }
 import ./lines { Lines }
 import ./messages { Messages }
+import ./mishaps { Mishaps, Record, Totals }
 import ./outbox { Newest, Outbox }
 import ./schedule { Schedule, SliceDuration }
 import ./summary { Capacity }
@@ -34,9 +34,6 @@ pub data Settings {
   grace: Duration,
   rules: Rules,
 }
-
-// How many lines were rejected, and how many were lost. A line may be among both.
-pub data Totals { rejected: Size, lost: Size }
 
 locked port Batches = queue.Queue<Batch> { handle }
 
@@ -65,6 +62,7 @@ pub fn run<S: Owned, E: Copy>(
   schedule = Schedule { started: Clock.monotonic(), started_on: Clock.now(), slice: settings.slice }
   with Batches = queue.Queue<Batch>.new(2 * settings.counters),
       Ledger = Books.new(settings.length),
+      Mishaps = Record.new(),
       Outbox = Newest.new() {
     run_stages(
       settings.counters,
@@ -74,7 +72,7 @@ pub fn run<S: Owned, E: Copy>(
       publish,
     )
 
-    Totals { rejected: Ledger.rejected_lines(), lost: Ledger.lost_lines() }
+    Mishaps.totals()
   }
 }
 
@@ -164,13 +162,12 @@ fn pop_before(deadline: MonotonicTime) -> tasks.Next<Batch> {
   tasks.limit_waits(time_until(deadline), () => queue.pop(batches))
 }
 
-// Logs once for each tally, so a flood of bad lines doesn't become a flood of messages.
 fn hand_in(tally: Frozen<Tally>) {
+  // Rejections count toward the exit code even if their slice has expired.
+  claim Mishaps.count_rejected.calls.sum(call => call.args.lines) == tally.rejected
+
   Ledger.hand_in(tally)
-  if tally.first_rejection is some(first) {
-    reason = system.unquoted_line(first.reason)
-    Messages.add("line {first.line}: {reason} ({tally.rejected} rejected by this counter)")
-  }
+  mishaps.report_rejections_in(tally)
 }
 
 fn run_chart_maker(settings: Settings, schedule: Schedule) {
@@ -195,13 +192,22 @@ fn run_chart_maker(settings: Settings, schedule: Schedule) {
 
   claim before Outbox.close() { last Outbox.offer(offered) returned _ and offered.is_final }
 
+  // Just the lines that the ledger loses are added to the total.
+  claim Mishaps.lose.calls.size == Ledger.close.calls.size
+  claim before Mishaps.lose(lines) {
+    Ledger.close.calls.size == Mishaps.lose.calls.size + 1
+      and last Ledger.close returned lost
+      and lines == lost
+  }
+
   var slice: Size = 0
   loop {
     wait_for_end(schedule, slice)
 
     // After a stall, the charts that are already out of date aren't made.
     slice = max(slice, schedule.slice_at(Clock.monotonic()) - 1)
-    messages.add_losses(Ledger.close(slice))
+    Mishaps.lose(Ledger.close(slice))
+    mishaps.log_losses()
 
     deadline = schedule.end_of(slice) + settings.grace
     _ = progress.wait_until(time_until(deadline), () => Ledger.is_complete())
@@ -214,7 +220,7 @@ fn run_chart_maker(settings: Settings, schedule: Schedule) {
   }
 
   // This is logged here so that a stage that has failed or is stuck can't keep it from the log.
-  messages.add_total_lost(Ledger.lost_lines())
+  mishaps.log_total_lost()
   Outbox.close()
 }
 

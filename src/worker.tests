@@ -1,5 +1,6 @@
 import json
 import sim
+import system
 import ./events { Event, Kind, WrittenEvent }
 import ./helpers { check_losses }
 import ./messages { Backlog }
@@ -110,6 +111,24 @@ test "a stuck counter's lines are logged as lost when their slice expires, and a
   expect charts
     == ["12s #0 partial:", "22s #1 partial:", "32s #2 partial:", "40s #3:", "50s #4:", "51s #5:"]
   expect Log.lines[1..] == ["trending: lines lost in all: 2"]
+}
+
+test "a rejection counts, and is logged, even if its slice has expired" {
+  totals = run(
+    usual,
+    () => 0,
+    step => {
+      step += 1
+      if step > 1 { return none }
+      Lines.new(1, `{"title":"slow45"}`.bytes)
+    },
+    count_with_stalls,
+    _ => {},
+  )
+
+  messages.deliver()
+  expect totals == Totals { rejected: 1, lost: 1 }
+  expect Log.lines.last() == `trending: line 1: "kind": is needed (1 rejected by this counter)`
 }
 
 test "lines that a later chart counts aren't lost" {
