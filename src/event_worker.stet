@@ -8,10 +8,10 @@
 // is owed every chart, each order replaces any that the chart maker hasn't taken yet.
 import queue
 import tasks
+import ./books { Books }
 import ./chart { Chart, Period, Rules }
 import ./drafts { Drafts, Rack }
 import ./events { Event }
-import ./ledger { Books }
 import ./lines { Lines }
 import ./messages
 import ./mishaps { Mishaps, Record, Totals }
@@ -198,7 +198,7 @@ fn Reader.wait_for_counters(self, charted: Size, deadline: MonotonicTime) {
 fn Reader.collect(edit self, charted: Size) -> Window {
   Mishaps.lose(@books.close(charted))
   for tally in take Drafts.take_before(charted + 1) { @books.hand_in(Frozen.of(tally)) }
-  @books.snapshot().window
+  @books.snapshot()
 }
 
 fn run_counter(capacity: Capacity, count: fn(edit Tally, [Event])) {

@@ -9,7 +9,7 @@ import cores
 import queue
 import tasks
 import ./chart { Chart, Rules }
-import ./ledger { Books, Ledger, Snapshot, progress }
+import ./ledger { Ledger, SharedBooks, Snapshot, progress }
 import ./lines { Lines }
 import ./messages { Messages }
 import ./mishaps { Mishaps, Record, Totals }
@@ -61,7 +61,7 @@ pub fn run<S: Owned, E: Copy>(
 
   schedule = Schedule { started: Clock.monotonic(), started_on: Clock.now(), slice: settings.slice }
   with Batches = queue.Queue<Batch>.new(2 * settings.counters),
-      Ledger = Books.new(settings.length),
+      Ledger = SharedBooks.new(settings.length),
       Mishaps = Record.new(),
       Outbox = Newest.new() {
     run_stages(
