@@ -123,7 +123,7 @@ inline fn Reader.add_line(edit self, line_number: Size, line: [u8], now: Moment)
 
   event = parsed else return
   limit = @timeline.open_at(event.at)
-  if limit > @timeline.open { @close_before(limit) }
+  if limit > @timeline.open { @close_and_send(limit) }
   if not @timeline.add(event) { Mishaps.lose(1) }
 }
 
@@ -139,23 +139,23 @@ fn send(take pile: Pile) {
   if not queue.put(piles, pile) { panic("the queue is open until the input ends") }
 }
 
-fn Reader.close_before(edit self, limit: Size) {
+// Closes the slices before `limit` while the counters are sent the last of their events.
+fn Reader.close_and_send(edit self, limit: Size) {
   pile = @admit_pile()
 
   // Late counters may have filled the queue, which mustn't hold up the charts.
-  _ = tasks.all(() => @order_charts(limit, has_input_ended: false), () => send(copy pile))
+  _ = tasks.all(() => @close_slices(limit, has_input_ended: false), () => send(copy pile))
 }
 
 fn Reader.end_input(edit self) {
   queue.close(piles)
   mishaps.log_rejections()
-  @order_charts(@timeline.end, has_input_ended: true)
+  @close_slices(@timeline.end, has_input_ended: true)
   queue.close(orders)
 }
 
-// Closes the slices before `limit`. If every chart is owed, it waits while the chart maker is
-// behind. Otherwise each is still ordered, so the same events are lost whichever are worked out.
-fn Reader.order_charts(edit self, limit: Size, has_input_ended: Bool) {
+// Closes the slices before `limit`, and orders each chart that's due.
+fn Reader.close_slices(edit self, limit: Size, has_input_ended: Bool) {
   // An order is withdrawn only if it isn't owed, and only for a newer one, so the last never is.
   claim if old @publishes_every_chart { withdraw_order never called }
   claim after withdraw_order() returned _ { queue.put<Order> called }
@@ -165,40 +165,47 @@ fn Reader.order_charts(edit self, limit: Size, has_input_ended: Bool) {
     // One line may close thousands of slices, and this thread has other tasks.
     _ = tasks.yield_now()
     is_final = has_input_ended and slice == limit - 1
-    patience = if is_final { @settings.slice * @settings.length } else { @settings.grace }
-    @wait_for_counters(slice, closed_at + patience)
-
-    // The old order stays until the new one can be made, but has to go before the window changes.
-    // It shares the window's list of tallies, which would otherwise be copied for every slice.
-    if not @publishes_every_chart { withdraw_order() }
-    window = @collect(slice)
-    if is_final { Mishaps.lose(window.pending_in(window.span())) }
-
-    // These come first, so that a publisher that's stuck can't keep them from the log.
-    mishaps.log_losses()
-    if is_final { mishaps.log_total_lost() }
-
-    rules = Rules { ..@settings.rules, first_whole_slice: @timeline.first_whole_slice() }
-    order = Order { window, rules, period: @timeline.period(slice), is_final }
-    if not queue.put(orders, order) { panic("the queue is open until the last order") }
+    @wait_for_counters(slice, closed_at, is_final)
+    @order_chart(slice, is_final)
   }
+}
+
+// Returns once the counters have counted all of the events for this slice's chart, or their time
+// is up.
+fn Reader.wait_for_counters(self, charted: Size, closed_at: MonotonicTime, is_final: Bool) {
+  patience = if is_final { @settings.slice * @settings.length } else { @settings.grace }
+  span = Span { start: charted + 1 - @settings.length, end: charted + 1 }
+  drafts.wait_for(span, @books.window.pending_in(span), time_until(closed_at + patience))
+}
+
+// If every chart is owed, this waits while the chart maker is behind. Otherwise each is still
+// ordered, so the same events are lost whichever are worked out.
+fn Reader.order_chart(edit self, charted: Size, is_final: Bool) {
+  // The old order stays until the new one can be made, but has to go before the window changes.
+  // It shares the window's list of tallies, which would otherwise be copied for every slice.
+  if not @publishes_every_chart { withdraw_order() }
+  window = settle(edit @books, charted, is_final)
+  rules = Rules { ..@settings.rules, first_whole_slice: @timeline.first_whole_slice() }
+  order = Order { window, rules, period: @timeline.period(charted), is_final }
+  if not queue.put(orders, order) { panic("the queue is open until the last order") }
 }
 
 // Drops the order that the chart maker hasn't taken yet, if there is one.
 fn withdraw_order() { _ = queue.try_pop(orders) }
 
-// Returns once the counters have counted all of the events for this slice's chart, or at the
-// deadline.
-fn Reader.wait_for_counters(self, charted: Size, deadline: MonotonicTime) {
-  span = Span { start: charted + 1 - @settings.length, end: charted + 1 }
-  drafts.wait_for(span, @books.window.pending_in(span), time_until(deadline))
-}
+// Moves the window on to this slice, and returns it with all that has been counted. The losses are
+// logged before the chart is ordered, so that a publisher that's stuck can't keep them from the
+// log.
+fn settle(edit books: Books, charted: Size, is_final: Bool) -> Window {
+  Mishaps.lose(books.close(charted))
+  for tally in take Drafts.take_before(charted + 1) { books.hand_in(Frozen.of(tally)) }
+  window = books.snapshot()
 
-// Moves the window on to this slice, and returns it with all that has been counted.
-fn Reader.collect(edit self, charted: Size) -> Window {
-  Mishaps.lose(@books.close(charted))
-  for tally in take Drafts.take_before(charted + 1) { @books.hand_in(Frozen.of(tally)) }
-  @books.snapshot()
+  // No later chart can count what the counters still hold.
+  if is_final { Mishaps.lose(window.pending_in(window.span())) }
+  mishaps.log_losses()
+  if is_final { mishaps.log_total_lost() }
+  window
 }
 
 fn run_counter(capacity: Capacity, count: fn(edit Tally, [Event])) {
