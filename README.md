@@ -196,7 +196,7 @@ one slice, which it *hands in* for the charts to use.
 - A lead is `certain` exactly when its rounded range is above all those below it, and never if it was
   too close before. Rounding to 1 changes nothing.
 
-**Publishing and logging** (src/worker.stet, src/event_worker.stet, src/outbox.stet, src/messages.stet)
+**Publishing and logging** (both workers, src/outbox.stet, src/messages.stet)
 - With `--event-time`, a chart that's waiting to be worked out is dropped only if the publisher
   isn't owed every chart, and another then takes its place. That standard output is owed every chart,
   and that the other one is newer, are only tested.

@@ -6,19 +6,19 @@ import sockets
 import system
 import tasks
 import ./chart { Chart, Rules }
-import ./event_worker { EventSettings }
+import ./durations { Delay, SliceDuration }
+import ./event_time_worker { EventSettings }
 import ./input { Input }
 import ./lines { Lines }
 import ./messages { Backlog, Messages }
 import ./mishaps { Totals }
 import ./publisher
 import ./ranking { MaxPlaces, RoundingStep }
-import ./schedule { SliceDuration }
+import ./stages { CounterCount, Settings }
 import ./summary { Capacity }
 import ./tally { Tally }
-import ./timeline { Delay }
 import ./window { Length }
-import ./worker { CounterCount, Settings }
+import ./arrival_time_worker
 
 const time_to_stop = 30s
 
@@ -102,7 +102,7 @@ fn publish(chart: Chart, options: Options) {
 
 fn count_input(options: Options) -> Totals {
   if options.event_time {
-    event_worker.run(
+    event_time_worker.run(
       options.settings(),
       options.event_settings(),
       () => Input.open(),
@@ -111,7 +111,7 @@ fn count_input(options: Options) -> Totals {
       chart => publish(chart, options),
     )
   } else {
-    worker.run(
+    arrival_time_worker.run(
       options.settings(),
       () => Input.open(),
       read_lines,

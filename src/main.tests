@@ -974,7 +974,7 @@ test "a late counter's chart is rounded, except for `pending`" {
       Exec = exec.FakeExec.new(),
       Messages = Backlog.new(),
       ExitCode = Worst {} {
-    _ = worker.run(
+    _ = arrival_time_worker.run(
       options.settings(),
       () => 0,
       step => {

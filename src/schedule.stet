@@ -1,9 +1,8 @@
 // When each slice begins and ends. Slices follow the monotonic clock, so a change of the date can't
 // repeat or skip one. The date is only used to label charts.
 import ./chart { Period }
+import ./durations { SliceDuration }
 import ./window { Span }
-
-pub type SliceDuration = Duration where it >= 1ms, "has to be at least 1ms"
 
 pub data Schedule { started: MonotonicTime, started_on: Moment, slice: SliceDuration }
 

@@ -1,15 +1,13 @@
 // Decides, from the events' times and their order alone, which slice each one joins, when a slice
 // closes, and whether it gets a chart. Slices are numbered from 1970.
 import ./chart { Period }
+import ./durations { Delay, SliceDuration }
 import ./events { Event, EventTime, TimedEvent }
-import ./schedule { SliceDuration }
 import ./window { Length }
 
 // The input begins in the slice of the latest time among this many of its first events, since the
 // very first may be a straggler.
 const opening_events = 10
-
-pub type Delay = Duration where it >= 0s, "can't be negative"
 
 // Some events for a counter, under their slices.
 pub type Pile = Map<Int, List<Event>>

@@ -1,8 +1,8 @@
-// The worker's stages with --event-time:
+// The worker with --event-time, which puts each event in the slice of its own time:
 //
 //   reader -> queue of piles -> counters -> drafts -> reader -> queue of orders -> chart maker
 //
-// From there the charts go through the outbox, as in src/worker.stet. The reader parses the lines
+// From there the charts go through the outbox, as src/stages.stet says. The reader parses the lines
 // itself, since it can't tell otherwise which one closes a slice. It goes no further than that line
 // until it has what the chart needs, so no later event can get into the chart. Unless the publisher
 // is owed every chart, each order replaces any that the chart maker hasn't taken yet.
@@ -11,16 +11,17 @@ import tasks
 import ./books { Books }
 import ./chart { Chart, Period, Rules }
 import ./drafts { Drafts, Rack }
+import ./durations { Delay, time_until }
 import ./events { Event }
 import ./lines { Lines }
 import ./messages
 import ./mishaps { Mishaps, Record, Totals }
 import ./outbox { Newest, Outbox }
+import ./stages { Settings }
 import ./summary { Capacity }
 import ./tally { Rejection, Tally }
-import ./timeline { Delay, Pile, Timeline }
+import ./timeline { Pile, Timeline }
 import ./window { Span, Window }
-import ./worker { Settings, time_until }
 
 pub data EventSettings {
   lateness: Delay,
@@ -41,7 +42,7 @@ fn piles(take request: queue.Request<Pile>) -> queue.Response<Pile> { Piles.hand
 
 fn orders(take request: queue.Request<Order>) -> queue.Response<Order> { Orders.handle(request) }
 
-// Like `worker.run`, except that `count` gets events that are already parsed, all of one slice.
+// Like `arrival_time_worker.run`, except that `count` gets parsed events, all of one slice.
 pub fn run<S: Owned, E: Copy>(
   settings: Settings,
   event_settings: EventSettings,
@@ -60,7 +61,7 @@ pub fn run<S: Owned, E: Copy>(
       Drafts = Rack.new(),
       Mishaps = Record.new(),
       Outbox = Newest.new() {
-    worker.run_stages(
+    stages.run(
       settings.counters,
       () => tasks.cancel_when(
         () => run_reader(settings, event_settings, open, read),

@@ -1,10 +1,13 @@
+import cores
 import json
 import sim
 import system
+import ./chart { Rules }
 import ./events { Event, Kind, WrittenEvent }
 import ./helpers { check_losses }
-import ./messages { Backlog }
+import ./messages { Backlog, Messages }
 import ./ranking { Place, Ranking }
+import ./stages { CounterCount }
 
 with Messages = Backlog.new(), Log = system.FakeLog.new()
 

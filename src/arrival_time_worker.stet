@@ -1,39 +1,22 @@
-// Runs the stages of the worker side by side, on threads of their own:
+// The worker without --event-time, which puts each line in the slice in which it arrives:
 //
-//   reader -> queue of batches -> counters -> ledger -> chart maker -> outbox -> publisher
+//   reader -> queue of batches -> counters -> ledger -> chart maker
 //
-// Any free counter takes the next batch, so one popular title doesn't overload one counter. Only
-// the reader can be canceled. Each other stage ends once the one before it has, and its work is
-// done. Beside them, a logger writes their messages.
-import cores
+// From there the charts go through the outbox, as src/stages.stet says. The counters parse the
+// lines. Any free one takes the next batch, so one popular title doesn't overload one counter.
 import queue
 import tasks
-import ./chart { Chart, Rules }
+import ./chart { Chart }
+import ./durations { time_until }
 import ./ledger { Ledger, SharedBooks, Snapshot, progress }
 import ./lines { Lines }
-import ./messages { Messages }
+import ./messages
 import ./mishaps { Mishaps, Record, Totals }
 import ./outbox { Newest, Outbox }
-import ./schedule { Schedule, SliceDuration }
+import ./schedule { Schedule }
+import ./stages { Settings }
 import ./summary { Capacity }
 import ./tally { Batch, Tally }
-import ./window { Length }
-
-// A program can have 256 threads, and the other stages take four.
-const max_counter_threads = 252
-
-pub type CounterCount = Int where 1 <= it <= 253
-
-pub data Settings {
-  counters: CounterCount,
-  capacity: Capacity,
-  slice: SliceDuration,
-  length: Length,
-
-  // How long after a slice's end its chart waits for the counters.
-  grace: Duration,
-  rules: Rules,
-}
 
 locked port Batches = queue.Queue<Batch> { handle }
 
@@ -64,7 +47,7 @@ pub fn run<S: Owned, E: Copy>(
       Ledger = SharedBooks.new(settings.length),
       Mishaps = Record.new(),
       Outbox = Newest.new() {
-    run_stages(
+    stages.run(
       settings.counters,
       () => run_reader(schedule, open, read),
       () => run_counter(settings.capacity, schedule, count),
@@ -74,28 +57,6 @@ pub fn run<S: Owned, E: Copy>(
 
     Mishaps.totals()
   }
-}
-
-// Gives each stage its thread, and returns when all have ended.
-pub fn run_stages<E: Copy>(
-  counters: CounterCount,
-  reader: concurrent fn() fails E,
-  counter: concurrent fn(),
-  chart_maker: concurrent fn(),
-  publish: concurrent fn(Chart) fails E,
-) {
-  // Counters share threads once there's one for each core, since more would fight over the queue.
-  threads = min(counters, min(cores.count(), max_counter_threads))
-  cores.each(4 + threads, stage => match stage {
-    0 => reader()
-    1 => tasks.uncanceled(forever, () => chart_maker())
-    2 => tasks.uncanceled(forever, () => run_publisher(publish))
-    3 => tasks.uncanceled(forever, () => messages.deliver())
-    else => tasks.uncanceled(forever, () => {
-      share = (counters - (stage - 4)).ceil_div(threads)
-      tasks.each_index(share, _ => counter())
-    })
-  })
 }
 
 fn run_reader<S: Owned, E>(
@@ -228,14 +189,3 @@ fn run_chart_maker(settings: Settings, schedule: Schedule) {
 fn wait_for_end(schedule: Schedule, slice: Size) {
   _ = progress.wait_until(time_until(schedule.end_of(slice)), () => Ledger.is_finished_by(slice))
 }
-
-fn run_publisher<E>(publish: fn(Chart) fails E) {
-  outbox.deliver(publish) catch e {
-    Messages.close()
-    fail e
-  }
-
-  Messages.close()
-}
-
-pub fn time_until(deadline: MonotonicTime) -> Duration { max(deadline - Clock.monotonic(), 0s) }
