@@ -4,7 +4,7 @@ import sim
 import system
 import ./chart { Rules }
 import ./events { Event, Kind, WrittenEvent }
-import ./helpers { check_losses }
+import ./helpers { Few, Published, Shelf, check_losses, describe_published }
 import ./messages { Backlog, Messages }
 import ./ranking { Place, Ranking }
 import ./stages { CounterCount }
@@ -19,14 +19,6 @@ const usual = Settings {
   grace: 2s,
   rules: Rules { max_places: 3, rise_slices: 1 },
 }
-
-shared port Published = Shelf { add, all }
-
-type Shelf { charts: List<(Duration, Chart)> = [] }
-
-fn Shelf.add(edit self, at: Duration, take chart: Chart) { @charts.push((at, chart)) }
-
-fn Shelf.all(self) -> List<(Duration, Chart)> { @charts }
 
 fn reads_of(titles: Str) -> Lines {
   lines = titles.words().map(title => json.encode(WrittenEvent { kind: :read, title }))
@@ -46,7 +38,7 @@ fn count_with_stalls(edit tally: Tally, batch: Batch) {
 fn play(script: [(Duration, Str)], ends: Duration, time_to_publish: Duration = 0s) -> List<Text> {
   sim.set_max_delay(0ms)
   started = Clock.monotonic()
-  with Published = Shelf {} {
+  with Published = Shelf.new() {
     _ = run(
       usual,
       () => 0,
@@ -62,42 +54,46 @@ fn play(script: [(Duration, Str)], ends: Duration, time_to_publish: Duration = 0
       },
     )
 
-    Published.all().map(((at, chart)) => {
-      places = chart.reads.top.places.map(place => " {place.title} {place.low}-{place.high}")
-      "{at.seconds()}s #{chart.slice}{if chart.is_partial { " partial" } else { "" }}:{places.join(",")}"
-    })
+    describe_published()
   }
 }
 
 test "charts roll on through a quiet spell, until every slice has expired" {
   expect play([(1s, "a a"), (2s, "a b"), (11s, "b")], 55s) == [
-    "10s #0: a 3-3, b 1-1",
-    "20s #1: a 3-3, b 2-2",
-    "30s #2: a 3-3, b 2-2",
-    "40s #3: b 1-1",
-    "50s #4:",
-    "55s #5:",
+    "10s #0: [a 3, b 1, others 0]",
+    "20s #1: [a 3, b 2, others 0]",
+    "30s #2: [a 3, b 2, others 0]",
+    "40s #3: [b 1, others 0]",
+    "50s #4: [others 0]",
+    "55s #5 final: [others 0]",
   ]
 }
 
 test "a late counter makes a chart partial, and its events join their own slice later" {
   expect play([(1s, "a a"), (11s, "b slow15"), (12s, "a"), (13s, "a")], 51s) == [
-    "10s #0: a 2-2",
-    "22s #1 partial: a 4-6",
-    "30s #2: a 4-4, b 1-1, slow15 1-1",
-    "40s #3: a 2-2, b 1-1, slow15 1-1",
-    "50s #4:",
-    "51s #5:",
+    "10s #0: [a 2, others 0]",
+    "22s #1 pending 2: [a 4-6, others 2]",
+    "30s #2: [a 4, b 1?, slow15 1, others 0]",
+    "40s #3: [a 2, b 1?, slow15 1, others 0]",
+    "50s #4: [others 0]",
+    "51s #5 final: [others 0]",
   ]
 }
 
 test "a counter that's within the grace period isn't late" {
-  expect play([(9s, "slow2")], 15s) == ["11s #0: slow2 1-1", "15s #1: slow2 1-1"]
+  expect play([(9s, "slow2")], 15s)
+    == ["11s #0: [slow2 1, others 0]", "15s #1 final: [slow2 1, others 0]"]
 }
 
 test "a counter that's stuck for longer than the window never gets on a chart" {
-  expect play([(1s, "slow45")], 51s)
-    == ["12s #0 partial:", "22s #1 partial:", "32s #2 partial:", "40s #3:", "50s #4:", "51s #5:"]
+  expect play([(1s, "slow45")], 51s) == [
+    "12s #0 pending 1: [others 1]",
+    "22s #1 pending 1: [others 1]",
+    "32s #2 pending 1: [others 1]",
+    "40s #3: [others 0]",
+    "50s #4: [others 0]",
+    "51s #5 final: [others 0]",
+  ]
 }
 
 test "a stuck counter's lines are logged as lost when their slice expires, and again in the total" {
@@ -111,8 +107,14 @@ test "a stuck counter's lines are logged as lost when their slice expires, and a
     },
   )
 
-  expect charts
-    == ["12s #0 partial:", "22s #1 partial:", "32s #2 partial:", "40s #3:", "50s #4:", "51s #5:"]
+  expect charts == [
+    "12s #0 pending 2: [others 2]",
+    "22s #1 pending 2: [others 2]",
+    "32s #2 pending 2: [others 2]",
+    "40s #3: [others 0]",
+    "50s #4: [others 0]",
+    "51s #5 final: [others 0]",
+  ]
   expect Log.lines[1..] == ["trending: lines lost in all: 2"]
 }
 
@@ -135,27 +137,34 @@ test "a rejection counts, and is logged, even if its slice has expired" {
 }
 
 test "lines that a later chart counts aren't lost" {
-  expect play([(1s, "a slow15")], 51s)[..2] == ["12s #0 partial:", "20s #1: a 1-1, slow15 1-1"]
+  expect play([(1s, "a slow15")], 51s)[..2]
+    == ["12s #0 pending 2: [others 2]", "20s #1: [a 1?, slow15 1, others 0]"]
   expect Log.lines == []
 }
 
 test "lines that are handed in after the last chart of their slice are lost" {
-  expect play([(1s, "slow35")], 41s)[2..] == ["32s #2 partial:", "40s #3:", "41s #4:"]
+  expect play([(1s, "slow35")], 41s)[2..]
+    == ["32s #2 pending 1: [others 1]", "40s #3: [others 0]", "41s #4 final: [others 0]"]
   expect Log.lines.last() == "trending: lines lost in all: 1"
 }
 
 test "a chart that a slow publisher skipped has counted its lines" {
-  expect play([(11s, "a")], 51s, time_to_publish: 60s) == ["10s #0:", "70s #5:"]
+  expect play([(11s, "a")], 51s, time_to_publish: 60s)
+    == ["10s #0: [others 0]", "70s #5 final: [others 0]"]
   expect Log.lines == []
 }
 
 test "the last chart waits for a late counter, while partial ones go on" {
-  expect play([(1s, "slow15")], 2s) == ["12s #0 partial:", "16s #1: slow15 1-1"]
+  expect play([(1s, "slow15")], 2s)
+    == ["12s #0 pending 1: [others 1]", "16s #1 final: [slow15 1, others 0]"]
 }
 
 test "a slow publisher skips to the newest chart, and the counting doesn't wait for it" {
-  expect play([(1s, "a"), (11s, "b"), (21s, "c"), (31s, "d")], 41s, time_to_publish: 25s)
-    == ["10s #0: a 1-1", "35s #2: a 1-1, b 1-1, c 1-1", "60s #4: c 1-1, d 1-1"]
+  expect play([(1s, "a"), (11s, "b"), (21s, "c"), (31s, "d")], 41s, time_to_publish: 25s) == [
+    "10s #0: [a 1, others 0]",
+    "35s #2: [a 1?, b 1?, c 1, others 0]",
+    "60s #4 final: [c 1?, d 1, others 0]",
+  ]
 }
 
 shared port Flood = Tap { draw, drawn }
@@ -190,7 +199,7 @@ fn expect_final_chart(events: Size) {
 
 test "when every counter is stalled the reader waits, and nothing is dropped" {
   counters: CounterCount = each(1, 2, 3, 7, 17)
-  with Published = Shelf {}, Flood = Tap {} {
+  with Published = Shelf.new(), Flood = Tap {} {
     _ = tasks.all(
       () => flood(counters, 5 * counters),
       () => {
@@ -207,7 +216,7 @@ test "when every counter is stalled the reader waits, and nothing is dropped" {
 }
 
 test "a cancel while the queue is full loses nothing that was read" {
-  with Published = Shelf {}, Flood = Tap {} {
+  with Published = Shelf.new(), Flood = Tap {} {
     simulate(only: [], () => tasks.limit_waits(5s, () => flood(2, 99)))
     expect Flood.drawn() == 7
     expect_final_chart(7)
@@ -218,7 +227,7 @@ test "in a flood, a busy counter doesn't make another on its thread late" {
   cores.at_most(1)
   sim.set_max_delay(0ms)
   started = Clock.monotonic()
-  with Published = Shelf {} {
+  with Published = Shelf.new() {
     _ = simulate(
       only: [],
       () => run(
@@ -246,7 +255,7 @@ test "in a flood, a busy counter doesn't make another on its thread late" {
 // the first chart.
 fn chart_after_backlog(titles: [Str]) -> Chart {
   sim.set_max_delay(0ms)
-  with Published = Shelf {} {
+  with Published = Shelf.new() {
     _ = run(
       Settings { ..usual, counters: 1, capacity: 1 },
       () => 0,
@@ -278,7 +287,7 @@ test "a counter that works off a backlog after the slice's end stays within its 
 type Unreadable {}
 
 test "if the input fails, what was read still gets a final chart" {
-  with Published = Shelf {} {
+  with Published = Shelf.new() {
     expect run(
       usual,
       () => 0,
@@ -297,7 +306,6 @@ test "if the input fails, what was read still gets a final chart" {
 
 type Pause = Int where 0 <= it <= 12
 type Stall = Int where 0 <= it <= 35
-type Few = Int where 1 <= it <= 3
 data Parcel { pause: Pause, stall: Stall?, blank_lines: Few, has_bad_line: Bool }
 
 fn Parcel.lines(self, title: Str) -> Lines {
@@ -418,7 +426,7 @@ fn times(events: [Event], kind: Kind, title: Str) -> Int {
 
 fn check_run(bursts: [Burst], time_to_publish: Duration) {
   started = Clock.monotonic()
-  with Published = Shelf {}, Sent = SentLog {} {
+  with Published = Shelf.new(), Sent = SentLog {} {
     _ = run(
       usual,
       () => 0,

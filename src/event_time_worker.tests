@@ -2,10 +2,10 @@ import json
 import sim
 import system
 import ./events { WrittenTimedEvent }
-import ./helpers { check_losses }
+import ./helpers { Few, Published, Seconds, Shelf, check_losses, describe_published }
 import ./messages { Backlog, Messages }
 
-with Messages = Backlog.new(), Log = system.FakeLog.new(), Published = Shelf {}
+with Messages = Backlog.new(), Log = system.FakeLog.new(), Published = Shelf.new()
 
 const usual = Settings {
   counters: 2,
@@ -17,14 +17,6 @@ const usual = Settings {
 }
 
 const every_chart = EventSettings { lateness: 2s, publishes_every_chart: true }
-
-shared port Published = Shelf { add, all }
-
-type Shelf { charts: List<(Duration, Chart)> = [] }
-
-fn Shelf.add(edit self, at: Duration, take chart: Chart) { @charts.push((at, chart)) }
-
-fn Shelf.all(self) -> List<(Duration, Chart)> { @charts }
 
 // The word "a@12" is a read of "a" at 12 s after 1970, and any other word is a bad line.
 fn lines_of(words: Str) -> Lines {
@@ -66,30 +58,27 @@ fn play(script: [(Duration, Str)], ends: Duration, settings: Settings = usual) -
     chart => Published.add(Clock.monotonic() - started, chart),
   )
 
-  Published.all().map(((at, chart)) => "{at.seconds()}s {describe(chart)}")
-}
-
-fn describe(chart: Chart) -> Text {
-  places = chart.reads.top.places.map(place => " {place.title} {place.low}-{place.high}")
-  final = if chart.is_final { " final" } else { "" }
-  partial = if chart.is_partial { " pending {chart.pending}" } else { "" }
-  "#{chart.slice}{final}{partial}:{places.join(",")}"
+  describe_published()
 }
 
 test "waiting closes nothing, and a chart has only the events before its closing line" {
   expect play([(1s, "a@1 b@11"), (99s, "a@9 b@12 a@8")], 200s)
-    == ["99s #0: a 2-2", "200s #1 final: a 3-3, b 2-2"]
+    == ["99s #0: [a 2, others 0]", "200s #1 final: [a 3, b 2, others 0]"]
 }
 
 test "a chart waits for a late counter for the grace, and the final one until it's done" {
   expect simulate(only: [], () => play([(0s, "slow5@1"), (100ms, "b@12")], 100ms))
-    == ["2s #0 pending 1:", "5s #1 final: b 1-1, slow5 1-1"]
+    == ["2s #0 pending 1: [others 1]", "5s #1 final: [b 1?, slow5 1, others 0]"]
   expect Log.lines == []
 }
 
 test "the charts that one line closes share their grace" {
-  expect play([(0s, "slow9@1"), (1s, "b@32")], 1s)
-    == ["3s #0 pending 1:", "3s #1 pending 1:", "3s #2 pending 1:", "3s #3 final: b 1-1"]
+  expect play([(0s, "slow9@1"), (1s, "b@32")], 1s) == [
+    "3s #0 pending 1: [others 1]",
+    "3s #1 pending 1: [others 1]",
+    "3s #2 pending 1: [others 1]",
+    "3s #3 final: [b 1, others 0]",
+  ]
   expect Log.lines == [
     "trending: lines that expired before any chart counted them: 1",
     "trending: lines lost in all: 1",
@@ -97,7 +86,7 @@ test "the charts that one line closes share their grace" {
 }
 
 test "what a counter still holds after the window's duration is lost" {
-  expect play([(0s, "slow45@1"), (1s, "a@2")], 2s) == ["32s #0 final pending 1: a 1-2"]
+  expect play([(0s, "slow45@1"), (1s, "a@2")], 2s) == ["32s #0 final pending 1: [a 1-2?, others 1]"]
   messages.deliver()
   expect Log.lines == [
     "trending: lines that expired before any chart counted them: 1",
@@ -108,20 +97,20 @@ test "what a counter still holds after the window's duration is lost" {
 test "a queue that a late counter has filled doesn't hold up a chart" {
   script = [(0s, "slow20@1"), (1s, "a@1"), (2s, "a@1"), (3s, "a@1 b@12")]
   expect play(script, 3s, Settings { ..usual, counters: 1 })
-    == ["5s #0 pending 4:", "20s #1 final: a 3-3, b 1-1, slow20 1-1"]
+    == ["5s #0 pending 4: [others 4]", "20s #1 final: [a 3, b 1?, slow20 1, others 0]"]
 }
 
 test "a cancel while the queue is full loses nothing that was read" {
   script = [(0s, "slow20@1"), (1s, "a@1"), (2s, "a@1"), (3s, "a@1 b@12"), (4s, "unread@12")]
   expect tasks.limit_waits(4s, () => play(script, 9s, Settings { ..usual, counters: 1 }))
-    == ["5s #0 pending 4:", "20s #1 final: a 3-3, b 1-1, slow20 1-1"]
+    == ["5s #0 pending 4: [others 4]", "20s #1 final: [a 3, b 1?, slow20 1, others 0]"]
 }
 
 test "after a cancel, the rest of the lines that were read still close their slices" {
   script = [(0s, "slow20@1 a@12 a@22 a@32 a@42 a@52")]
   charts =
     tasks.limit_waits(1s, () => play(script, 9s, Settings { ..usual, counters: 1, length: 9 }))
-  expect charts.size == 6 and charts.last() == "20s #5 final: a 5-5, slow20 1-1"
+  expect charts.size == 6 and charts.last() == "20s #5 final: [a 5, slow20 1, others 0]"
 }
 
 test "rejections and losses are logged within a slice, though no chart comes" {
@@ -164,9 +153,7 @@ test "nothing rises in a steady feed, wherever it begins, and after whichever st
 }
 
 // The rest of this file compares whole runs with a slow model, which follows the ticket's words.
-type Few = Int where 1 <= it <= 4
 type Jump = Int where -35 <= it <= 45
-type Seconds = Int where 0 <= it <= 45
 
 // An event is some seconds after the line before it, or before it. Its title is its line's index.
 type Step = event(Jump) | blank | bad

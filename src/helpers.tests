@@ -1,9 +1,45 @@
+// What the tests of several modules share.
 import ./chart { Chart }
 import ./counts { Counts }
 import ./events { Event, Kind }
+import ./ranking { Ranking }
 import ./summary { Capacity, Summary }
 import ./tally { Tally }
 import ./window { Window }
+
+// Ranges for drawn tests: of counters or a window's slices, and of waits that may outlast a window.
+pub type Few = Int where 1 <= it <= 4
+pub type Seconds = Int where 0 <= it <= 45
+
+// Keeps each chart that a worker publishes, and how long after the start it came.
+pub shared port Published = Shelf { add, all }
+
+pub type Shelf { charts: List<(Duration, Chart)> = [] }
+
+pub fn Shelf.new() -> Shelf { Shelf {} }
+
+pub fn Shelf.add(edit self, at: Duration, take chart: Chart) { @charts.push((at, chart)) }
+
+pub fn Shelf.all(self) -> List<(Duration, Chart)> { @charts }
+
+// Gives each chart's time, slice and top reads, as in "12s #0 pending 1: [a 2-3, others 1]".
+pub fn describe_published() -> List<Text> {
+  Published.all().map(((at, chart)) => {
+    final = if chart.is_final { " final" } else { "" }
+    partial = if chart.is_partial { " pending {chart.pending}" } else { "" }
+    "{at.seconds()}s #{chart.slice}{final}{partial}: {describe_ranking(chart.reads.top)}"
+  })
+}
+
+// Gives all that a ranking says, as in "[a 3, b 1-2?, others 1]". A "?" is a lead that's too close.
+pub fn describe_ranking(ranking: Ranking) -> Text {
+  places = ranking.places.map(place => {
+    range = if place.low == place.high { "{place.low}" } else { "{place.low}-{place.high}" }
+    "{place.title} {range}{if place.lead is :certain { "" } else { "?" }}, "
+  })
+
+  "[{places.join("")}others {ranking.others_at_most}]"
+}
 
 // Counts each stream of titles in a summary of its own, and merges those.
 pub fn merged(capacity: Capacity, streams: [Str], pending: Size = 0) -> Counts {

@@ -5,6 +5,7 @@ import cli
 import sockets
 import system
 import tasks
+import ./arrival_time_worker
 import ./chart { Chart, Rules }
 import ./durations { Delay, SliceDuration }
 import ./event_time_worker { EventSettings }
@@ -18,7 +19,6 @@ import ./stages { CounterCount, Settings }
 import ./summary { Capacity }
 import ./tally { Tally }
 import ./window { Length }
-import ./arrival_time_worker
 
 const time_to_stop = 30s
 

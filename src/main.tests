@@ -6,7 +6,7 @@ import unicode
 import unix { SignalKind }
 import server/scenarios { CommandResult, HostProcess, run_command, start_command }
 import ./chart { Board, Chart }
-import ./helpers { check_losses }
+import ./helpers { Few, Seconds, check_losses, describe_ranking }
 import ./ranking { Place, Ranking }
 
 fn with_tool(scene: fn()) { scenarios.run(main, autostart: false, scene) }
@@ -283,13 +283,11 @@ test "lines that a chart counted before the stall aren't lost" with scenarios {
   })
 }
 
-type Seconds = Int where 0 <= it <= 25
-type ShortWindow = Int where 1 <= it <= 3
 data Round { runs_for: Seconds, stalls_for: Seconds }
 
 test "whenever the worker stalls, each line is counted by a chart or reported as lost" (
   rounds: [Round; 4],
-  window: ShortWindow,
+  window: Few,
 ) with scenarios {
   set_time_limit(120s)
   with_tool(() => {
@@ -552,15 +550,6 @@ fn reads_at(words: Str) -> Text {
 }
 
 const midnight = Moment.from_seconds(1_772_290_800)
-
-fn describe_ranking(ranking: Ranking) -> Text {
-  places = ranking.places.map(place => {
-    range = if place.low == place.high { "{place.low}" } else { "{place.low}-{place.high}" }
-    "{place.title} {range}{if place.lead is :certain { "" } else { "?" }}, "
-  })
-
-  "[{places.join("")}others {ranking.others_at_most}]"
-}
 
 fn describe_board(board: Board) -> Text {
   rising = board.rising.map(ranking => " rising {describe_ranking(ranking)}") else ""
