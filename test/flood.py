@@ -11,8 +11,12 @@ import signal
 import subprocess
 import time
 
-PROGRAM = os.environ["PROGRAM"]
+from harness import events_in, publish_with, start
+
 REPEATS = 10
+
+# Nothing expires from so long a window, so the final chart has every event.
+LONG_WINDOW = "--window 1000000"
 
 # A few episodes get most of the events, and there's a long tail.
 random.seed(1)
@@ -22,12 +26,6 @@ events = [("like" if random.random() < 0.1 else "read", title) for title in chos
 flood = "".join(
     json.dumps({"kind": kind, "title": title}, ensure_ascii=False) + "\n" for kind, title in events
 ).encode()
-
-
-def start(options, stdin=subprocess.PIPE, stderr=None, window=1_000_000):
-    # By default the window is so long that nothing expires, and the final chart has every event.
-    command = [PROGRAM, "--window", str(window), *options.split()]
-    return subprocess.Popen(command, stdin=stdin, stdout=subprocess.PIPE, stderr=stderr)
 
 
 def check_final(chart, capacity):
@@ -48,7 +46,8 @@ def check_final(chart, capacity):
 
 def test_ranges_hold_with_few_slots():
     for counters in [1, 4, 253]:
-        worker = start(f"--counters {counters} --capacity 100 --top 50 --slice 100ms --grace 0s")
+        options = f"--counters {counters} --capacity 100 --top 50 --slice 100ms --grace 0s"
+        worker = start(f"{LONG_WINDOW} {options}")
         output, _ = worker.communicate(flood * REPEATS, timeout=120)
         assert worker.returncode == 0
         check_final(json.loads(output.splitlines()[-1]), 100)
@@ -56,7 +55,7 @@ def test_ranges_hold_with_few_slots():
 
 def test_unread_charts_stop_nothing():
     # A chart with this many places is too large for the pipe, so printing it blocks.
-    worker = start("--capacity 2000 --top 2000 --slice 50ms")
+    worker = start(f"{LONG_WINDOW} --capacity 2000 --top 2000 --slice 50ms")
     for _ in range(REPEATS):
         worker.stdin.write(flood)
         time.sleep(0.2)
@@ -73,7 +72,7 @@ def start_with_full_log(options):
         while True:
             os.write(stderr, b"\n" * 4096)
     os.set_blocking(stderr, True)
-    worker = start(options, stderr=stderr)
+    worker = start(f"{LONG_WINDOW} {options}", stderr=stderr)
     os.close(stderr)
     return worker, open(log)
 
@@ -97,39 +96,37 @@ def test_unread_log_stops_no_counter():
 
 
 def test_unread_log_stops_no_publisher():
-    with open("flaky", "w") as program:
-        program.write("#!/bin/sh\n[ -e has_run ] && exec cat\ntouch has_run\nexit 7\n")
-    os.chmod("flaky", 0o755)
-    worker, log = start_with_full_log("--slice 50ms --publish ./flaky")
+    fails_once = publish_with("[ -e has_run ] && exec cat", "touch has_run", "exit 7")
+    worker, log = start_with_full_log(f"--slice 50ms {fails_once}")
     assert next_chart(worker)["slice"] > 0
     worker.stdin.close()
     [message] = log.read().strip().splitlines()
-    assert message.endswith("./flaky exited with 7")
+    assert message.endswith("./upload exited with 7")
     assert worker.wait(timeout=120) == 0
 
 
 def test_stall_loses_no_line_unreported():
     # With a window of one slice, no event is on two charts.
-    worker = start("--slice 1s", stderr=subprocess.PIPE, window=1)
+    worker = start("--window 1 --slice 1s", stderr=subprocess.PIPE)
     worker.stdin.write(flood)
     worker.send_signal(signal.SIGSTOP)
     time.sleep(2.2)
     worker.send_signal(signal.SIGCONT)
     output, log = worker.communicate(timeout=120)
     charts = [json.loads(line) for line in output.splitlines()]
-    counted = sum(chart["reads"]["events"] + chart["likes"]["events"] for chart in charts)
+    counted = sum(events_in(chart) for chart in charts)
     lost = len(events) - counted
     assert log.endswith(b"lines lost in all: %d\n" % lost) if lost else log == b"", (lost, log)
     assert worker.returncode == min(lost, 1)
 
 
 def test_signal_gets_a_final_chart():
-    worker = start("--capacity 100 --slice 100ms")
+    worker = start(f"{LONG_WINDOW} --capacity 100 --slice 100ms")
     worker.stdin.write(flood * REPEATS)
     worker.stdin.flush()
     for line in worker.stdout:
         chart = json.loads(line)
-        if chart["reads"]["events"] + chart["likes"]["events"] == len(events) * REPEATS:
+        if events_in(chart) == len(events) * REPEATS:
             break
     worker.send_signal(signal.SIGTERM)
     check_final(json.loads(worker.stdout.readlines()[-1]), 100)
@@ -141,7 +138,7 @@ def test_signal_stops_the_reading_of_a_file():
     with open("endless", "w+b") as endless:
         os.remove("endless")
         endless.truncate(1 << 40)
-        worker = start("--slice 100ms", endless)
+        worker = start(f"{LONG_WINDOW} --slice 100ms", endless)
     assert not json.loads(worker.stdout.readline())["final"]
     worker.send_signal(signal.SIGTERM)
     assert json.loads(worker.stdout.readlines()[-1])["final"]

@@ -1,18 +1,15 @@
 #!/usr/bin/env python3
 # Times the charts that the built program, $PROGRAM, gives a --publish program, with --event-time
 # and windows that take a while to chart.
-import atexit
 import datetime
 import json
-import os
 import random
 import signal
 import subprocess
 import threading
 import time
 
-PROGRAM = os.environ["PROGRAM"]
-MIDNIGHT = 1_772_290_800
+from harness import MIDNIGHT, events_in, publish_with, start
 
 
 # Measures time by the system's clock, leaving out each gap of over a second in which the machine
@@ -38,22 +35,19 @@ class Stopwatch:
                 print(f"the clock skipped {now - self.last_seen:.1f} s", flush=True)
             self.last_seen = now
 
-    def between(self, start, end):
+    def between(self, begin, end):
         self.look_for_gap()  # After a pause, the caller may wake before the watching thread.
-        skipped = sum(max(0, min(end, to) - max(start, since)) for since, to in self.gaps)
-        return end - start - skipped
+        skipped = sum(max(0, min(end, to) - max(begin, since)) for since, to in self.gaps)
+        return end - begin - skipped
 
 
 stopwatch = Stopwatch()
 
 
-# Notes when each chart comes, and kills a worker that's still running after a minute, or
-# after a test has failed.
+# Notes when each chart comes, and kills a worker that's still running after a minute.
 class Run:
     def __init__(self, options, stdin=subprocess.PIPE):
-        command = [PROGRAM, "--event-time", *options.split()]
-        self.worker = subprocess.Popen(command, stdin=stdin, stdout=subprocess.PIPE)
-        atexit.register(self.worker.kill)
+        self.worker = start(f"--event-time {options}", stdin)
         self.charts = []
         self.listener = threading.Thread(target=self.listen, daemon=True)
         self.listener.start()
@@ -93,10 +87,6 @@ def bursts(size):
     return [
         b"".join(line_of(kind, 100_000 ** random.random()) for kind in kinds) for _ in range(50)
     ]
-
-
-def events_in(chart):
-    return chart["reads"]["events"] + chart["likes"]["events"]
 
 
 def test_live_charts_are_fresh_with_a_full_window():
@@ -143,13 +133,11 @@ def check_refill(seconds_late):
         for n in range(1_036_800):
             second = max(n // 12 - seconds_late(), 0)
             day.write(stamped(line_of(b"read", random.randrange(500)), MIDNIGHT + second))
-    with open("upload", "w") as program:
-        program.write("#!/bin/sh\ncat\nsleep 1\n")
-    os.chmod("upload", 0o755)
+    slow_upload = publish_with("cat", "sleep 1")
 
     started = time.time()
     with open("day") as day:
-        final = Run("--window 8640 --publish ./upload", day).final_chart()
+        final = Run(f"--window 8640 {slow_upload}", day).final_chart()
     assert events_in(final) == 1_036_800
     took = stopwatch.between(started, final["came"])
     assert took < 15, took

@@ -8,8 +8,8 @@ import select
 import subprocess
 import time
 
-PROGRAM = os.environ["PROGRAM"]
-MIDNIGHT = 1_772_290_800
+from harness import MIDNIGHT, publish_with, start
+
 FIRST_SLICE = MIDNIGHT // 10
 
 
@@ -18,16 +18,11 @@ def read_at(title, second):
     return f'{{"kind":"read","title":"{title}","at":"{at}"}}\n'
 
 
-def start(options, stdin=subprocess.PIPE):
-    command = [PROGRAM, "--event-time", *options.split()]
-    return subprocess.Popen(command, stdin=stdin, stdout=subprocess.PIPE, stderr=subprocess.PIPE)
-
-
 def replay(options, lines):
     with open("events", "w") as events:
         events.writelines(lines)
     with open("events") as events:
-        return start(options, events)
+        return start(f"--event-time {options}", events, stderr=subprocess.PIPE)
 
 
 def finish(worker, exit_code=0):
@@ -50,19 +45,13 @@ def test_slow_reader_gets_every_chart():
 
 
 def test_slow_program_gets_the_final_chart():
-    with open("slow", "w") as program:
-        program.write("#!/bin/sh\nsleep 1\nexec cat\n")
-    os.chmod("slow", 0o755)
-    charts, log = finish(replay("--publish ./slow", one_read_in_each_slice()))
+    slow_upload = publish_with("sleep 1", "exec cat")
+    charts, log = finish(replay(slow_upload, one_read_in_each_slice()))
     assert len(charts) < 100 and log == ""
     assert charts[-1]["final"] and charts[-1]["slice"] == FIRST_SLICE + 4999
 
 
 def test_slow_program_gets_some_of_the_printed_charts():
-    with open("slow", "w") as program:
-        program.write("#!/bin/sh\nsleep 0.05\nexec cat\n")
-    os.chmod("slow", 0o755)
-
     # There are gaps longer than the window, and stragglers that are too old for any chart.
     random.seed(3)
     lines, second = [], 0
@@ -71,7 +60,7 @@ def test_slow_program_gets_some_of_the_printed_charts():
         lines.append(read_at(random.randrange(200), second - int(random.random() ** 20 * 2500)))
 
     runs = []
-    for publish in ["", "--publish ./slow"]:
+    for publish in ["", publish_with("sleep 0.05", "exec cat")]:
         worker = replay(f"--window 200 --grace 9s {publish}", lines)
         output, log = worker.communicate(timeout=120)
         runs.append((output.splitlines(), log.splitlines()[-1], worker.returncode))
@@ -90,7 +79,7 @@ def test_replay_stops_when_its_reader_goes():
 
 
 def test_rejections_are_logged_without_a_chart():
-    worker = start("")
+    worker = start("--event-time", stderr=subprocess.PIPE)
     worker.stdin.write(b'{"kind":"read","title":"a"}\n' * 1_000_000)
     worker.stdin.flush()
     assert select.select([worker.stderr], [], [], 15)[0], "nothing was logged"
@@ -176,7 +165,7 @@ def test_endless_stragglers_take_no_more_memory():
 
     # Each line is of another slice than the one before it, and none closes a slice with a chart.
     shuffled = "".join(read_at(n, 10 * (n % 50)) for n in reversed(range(100_000))).encode()
-    worker = start("--capacity 100 --lateness 10m")
+    worker = start("--event-time --capacity 100 --lateness 10m", stderr=subprocess.PIPE)
     peaks = []
     for repeats in [5, 25]:
         for _ in range(repeats):
