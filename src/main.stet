@@ -127,7 +127,7 @@ fn run_worker(options: Options) {
   if lost > 0 { ExitCode.raise_to(1) }  // The worker has logged them.
 }
 
-fn main() -> u8 {
+pub fn main() -> u8 {
   // Any other way to the publisher would skip the rounding.
   claim never uses publisher.publish except [publish]
 

@@ -1,33 +1,21 @@
 // These tests run the real main on a simulated machine.
-import exec { Script }
-import json
+import exec
 import tasks
 import unicode
 import unix { SignalKind }
 import server/scenarios { CommandResult, HostProcess, run_command, start_command }
-import ./chart { Board, Chart }
-import ./helpers { Few, Seconds, check_losses, describe_ranking }
+import ./command/harness {
+  charts_in, describe, describe_board, event_at, events_by_chart, install_upload, midnight,
+  no_likes_rising, only_chart, reads_at, reads_of, stall_after, steady_feed, with_tool,
+}
+import ./helpers { Few, Seconds, check_losses }
 import ./ranking { Place, Ranking }
-
-fn with_tool(scene: fn()) { scenarios.run(main, autostart: false, scene) }
-
-fn reads_of(titles: Str) -> Text {
-  titles.words().map(title => "\{\"kind\":\"read\",\"title\":\"{title}\"}\n").join("")
-}
-
-fn charts_in(output: Str) -> List<Chart> {
-  output.lines().map(line => json.decode<Chart>(line) catch e { panic("not a chart: {e}") })
-}
-
-fn events_by_chart(process: HostProcess) -> List<Size> {
-  charts_in(process.stdout()).map(chart => chart.reads.events)
-}
 
 test "a short input gets one chart, even if its last line has no ending" with scenarios {
   with_tool(() => {
     ran = run_command("", input: reads_of("달빛 탑 달빛") + `{"kind":"like","title":"탑"}`)
     expect ran.exit_code == 0 and ran.stderr == ""
-    [chart] = charts_in(ran.stdout) else panic("expected one chart")
+    chart = only_chart(ran.stdout)
     expect chart.reads.top.places == [
       Place { title: "달빛", low: 2, high: 2, lead: :certain },
       Place { title: "탑", low: 1, high: 1, lead: :certain },
@@ -108,7 +96,7 @@ test "bad lines are reported, and the rest are still counted" with scenarios {
 test "the messages of several stages are each logged once, in whatever order they run"
     with scenarios {
   with_tool(() => {
-    Exec.register("upload", Script { steps: [:read_to_end], code: 7 })
+    install_upload(exit_code: 7)
     process = start_command("--counters 1 --publish upload")
     process.type_text("\{}\n")
     _ = tasks.sleep(9s)
@@ -149,8 +137,8 @@ test "a title may have 512 bytes once its escapes are read, and other fields may
     `{"kind":"read","title":"탑 3화","referrer":"` + "r".repeat(2000) + `"}` + "\n",
   )
   with_tool(() => {
-    Exec.register("true", Script { steps: [:read_to_end] })
-    expect run_command("--publish true", input: input) == CommandResult { exit_code: 0 }
+    install_upload()
+    expect run_command("--publish upload", input: input) == CommandResult { exit_code: 0 }
     expect charts_in(Exec.stdin_of(0))[0].reads.events == 1
   })
 }
@@ -166,7 +154,7 @@ test "an event with a longer title is rejected, and the rest are still counted" 
       "trending: line 2: \"title\": can't be over 512 bytes (1 rejected by this counter)",
       "trending: lines rejected in all: 1",
     ]
-    [chart] = charts_in(ran.stdout) else panic("expected one chart")
+    chart = only_chart(ran.stdout)
     expect chart.reads.top.places == [Place { title: "탑", low: 2, high: 2, lead: :certain }]
     expect chart.reads.events == 2 and chart.likes.events == 0
   })
@@ -208,7 +196,7 @@ test "a signal gets a final chart of every whole line so far" with scenarios {
 
 test "losing the final chart is logged even after a signal" with scenarios {
   with_tool(() => {
-    Exec.register("upload", Script { steps: [:read_to_end], code: 7 })
+    install_upload(exit_code: 7)
     process = start_command("--publish upload")
     _ = tasks.sleep(1s)
     process.signal(:term)
@@ -219,7 +207,7 @@ test "losing the final chart is logged even after a signal" with scenarios {
 
 test "after a signal, a stuck publisher is given 30 s" with scenarios {
   with_tool(() => {
-    Exec.register("upload", Script { steps: [:read_to_end, :sleep(1h)] })
+    install_upload(takes: 1h)
     process = start_command("--publish upload")
     _ = tasks.sleep(1s)
     process.signal(:term)
@@ -247,17 +235,6 @@ test "after the whole worker has stalled, it skips the charts that are out of da
     expect charts.map(chart => chart.slice) == [0, 4, 5]
     expect events_by_chart(process) == [1, 0, 2]
   })
-}
-
-// Sends the input at its time, and stops the whole worker from 12 s to 65 s.
-fn stall_after(process: HostProcess, sent_at: Duration, input: Str) {
-  _ = tasks.sleep(sent_at)
-  process.type_text(input)
-  _ = tasks.sleep(12s - sent_at)
-  process.signal(:stop)
-  _ = tasks.sleep(53s)
-  process.signal(:cont)
-  _ = tasks.sleep(1s)
 }
 
 test "lines that expire while the whole worker is stalled are reported as lost" with scenarios {
@@ -313,12 +290,12 @@ test "whenever the worker stalls, each line is counted by a chart or reported as
   })
 }
 
-table Ending       | exit_code: Int {
-  bad_line         | 1
-  failed_read      | 2
-  failed_publisher | 3
-  signal           | 143
-  stuck_publisher  | 143
+table Ending       | exit_code: Int | upload_takes: Duration | upload_exit_code: Int {
+  bad_line         | 1              | 0s                     | 0
+  failed_read      | 2              | 0s                     | 0
+  failed_publisher | 3              | 0s                     | 7
+  signal           | 143            | 0s                     | 0
+  stuck_publisher  | 143            | 1h                     | 0
 }
 
 fn end_by(ending: Ending, process: HostProcess) {
@@ -340,11 +317,7 @@ fn end_by(ending: Ending, process: HostProcess) {
 test "the total of lost lines is logged, however the worker ends" with scenarios {
   ending = each(Ending.all)
   with_tool(() => {
-    Exec.register("upload", Script {
-      steps: [:read_to_end, :sleep(if ending is :stuck_publisher { 1h } else { 0s })],
-      code: if ending is :failed_publisher { 7 } else { 0 },
-    })
-
+    install_upload(ending.upload_takes, ending.upload_exit_code)
     process = start_command("--window 2 --publish upload")
     stall_after(process, 11s, reads_of("a") + "\n")
     end_by(ending, process)
@@ -363,7 +336,7 @@ test "the worker stops if nobody is left to read its charts" with scenarios {
 
 test "a publishing program that's slow is run one at a time, on the newest chart" with scenarios {
   with_tool(() => {
-    Exec.register("upload", Script { steps: [:read_to_end, :sleep(33s)] })
+    install_upload(takes: 33s)
     process = start_command("--publish upload")
     _ = tasks.sleep(5s)
     for _ in 0..6 {
@@ -387,7 +360,7 @@ test "a publishing program that's slow is run one at a time, on the newest chart
 test "a publishing program that fails stops nothing, but losing the final chart is an error"
     with scenarios {
   with_tool(() => {
-    Exec.register("upload", Script { steps: [:read_to_end], code: 7 })
+    install_upload(exit_code: 7)
     process = start_command("--publish upload")
     _ = tasks.sleep(25s)
     process.close_input()
@@ -413,11 +386,7 @@ test "each thing that went wrong is logged, whatever else did" with scenarios {
   publishing_fails = each(false, true)
   arguments = each("", "--publish upload")
   with_tool(() => {
-    Exec.register("upload", Script {
-      steps: [:read_to_end],
-      code: if publishing_fails { 7 } else { 0 },
-    })
-
+    install_upload(exit_code: if publishing_fails { 7 } else { 0 })
     process = start_command(arguments)
     _ = tasks.sleep(1s)
     if publishing_fails { process.close_output() }
@@ -535,40 +504,6 @@ test "without --event-time, an event's time is ignored" with scenarios {
   })
 }
 
-fn event_at(title: Str, at: Str, kind: Str = "read") -> Text {
-  "\{\"kind\":\"{kind}\",\"title\":\"{title}\",\"at\":\"{at}\"}\n"
-}
-
-// The word "a@05" is a read of "a" at 5 s after midnight in Korea, which begins slice 177229080.
-fn reads_at(words: Str) -> Text {
-  words.words()
-    .map(word => {
-      (title, some(seconds)) = word.cut('@') else panic("a read has a time")
-      event_at(title, "2026-03-01T00:00:{seconds}+09:00")
-    })
-    .join("")
-}
-
-const midnight = Moment.from_seconds(1_772_290_800)
-
-fn describe_board(board: Board) -> Text {
-  rising = board.rising.map(ranking => " rising {describe_ranking(ranking)}") else ""
-  "{board.events} {describe_ranking(board.top)}{rising}"
-}
-
-// Gives all that the charts say, with slices and seconds counted from that midnight, a "?" for a
-// lead that's too close, and nothing for empty likes. Only the last may be final, and none partial.
-fn describe(output: Str) -> List<Text> {
-  charts = charts_in(output)
-  List.filled_by(charts.size, at => {
-    chart = charts[at]
-    expect chart.is_final == (at == charts.size - 1) and not chart.is_partial and chart.pending == 0
-    likes = "; likes {describe_board(chart.likes)}".trim_suffix("; likes 0 [others 0]")
-    period = "{chart.period.from - midnight} to {chart.period.to - midnight}"
-    "#{chart.slice - 177_229_080}, {period}: {describe_board(chart.reads)}{likes}"
-  })
-}
-
 test "with --event-time, slices begin at midnight, in whatever zone it's written" with scenarios {
   with_tool(() => {
     input = event_at("달빛 11화", "2026-02-28T23:59:55+09:00")
@@ -676,13 +611,6 @@ test "with --event-time and no event, there's no chart" with scenarios {
   })
 }
 
-// Has `per_second` reads of "a" in each of these seconds after midnight.
-fn steady_feed(seconds: [Int], per_second: Size = 1) -> Text {
-  seconds.map(second => event_at("a", "{midnight + 1s * second}").repeat(per_second)).join("")
-}
-
-const no_likes_rising = "; likes 0 [others 0] rising [others 0]"
-
 test "nothing rises in a steady feed that begins with a straggler" with scenarios {
   set_time_limit(120s)
   with_tool(() => {
@@ -789,7 +717,7 @@ test "a hiccup in a steady feed changes no chart" with scenarios {
 test "with --event-time, a slow publishing program gets only the newest, and holds up nothing"
     with scenarios {
   with_tool(() => {
-    Exec.register("upload", Script { steps: [:read_to_end, :sleep(10s)] })
+    install_upload(takes: 10s)
     process = start_command("--event-time --window 2 --publish upload")
     process.type_text(steady_feed(List.filled_by(50, slice => 10 * slice)))
     process.close_input()
@@ -802,11 +730,7 @@ test "with --event-time, the remaining slices close and losses are logged, howev
     with scenarios {
   ending = each(Ending.all)
   with_tool(() => {
-    Exec.register("upload", Script {
-      steps: [:read_to_end, :sleep(if ending is :stuck_publisher { 1h } else { 0s })],
-      code: if ending is :failed_publisher { 7 } else { 0 },
-    })
-
+    install_upload(ending.upload_takes, ending.upload_exit_code)
     process = start_command("--event-time --window 1 --publish upload")
     process.type_text(reads_at("a@21 lost@01 b@31"))
     _ = tasks.sleep(1s)
@@ -933,7 +857,7 @@ test "both modes reject the same lines, and each says whose rejections it has ad
 
 test "with --event-time, losing the final chart outranks a rejected line" with scenarios {
   with_tool(() => {
-    Exec.register("upload", Script { steps: [:read_to_end], code: 7 })
+    install_upload(exit_code: 7)
     ran = run_command("--event-time --publish upload", input: reads_at("a@01") + "\{}\n")
     expect ran.exit_code == 3 and ran.stdout == "" and ran.stderr.contains("can't publish a chart")
   })
@@ -943,7 +867,7 @@ test "--round widens a range to multiples, and leaves `events` alone" with scena
   with_tool(() => {
     ran = run_command("--round 10", input: reads_of("a").repeat(23))
     expect ran.exit_code == 0 and ran.stderr == ""
-    [chart] = charts_in(ran.stdout) else panic("expected one chart")
+    chart = only_chart(ran.stdout)
     expect chart.is_final and describe_board(chart.reads) == "23 [a 20-30, others 0]"
   })
 }
@@ -1054,10 +978,10 @@ test "the same titles are listed in the same order, however they're rounded" wit
 
 test "a publishing program's chart is rounded, and the log isn't" with scenarios {
   with_tool(() => {
-    Exec.register("cat", Script { steps: [:read_to_end] })
+    install_upload()
     input = event_at("a", "2026-03-01T00:00:01+09:00", "like").repeat(7)
       + "\{\"kind\":\"like\",\"title\":\"a\"}\n".repeat(3)
-    ran = run_command("--event-time --publish cat --round 4", input: input)
+    ran = run_command("--event-time --publish upload --round 4", input: input)
     expect ran.exit_code == 1 and ran.stderr.ends_with("lines rejected in all: 3\n")
     expect describe(Exec.stdin_of(0)) == ["#0, 0s to 10s: 0 [others 0]; likes 7 [a 4-8, others 0]"]
   })
@@ -1073,7 +997,7 @@ test "a title's composed and decomposed reads add up, under its composed form" w
       + event_at(decomposed_moon, "{midnight}").repeat(40)
       + event_at("탑 3화", "{midnight}").repeat(70)
     ran = run_command(arguments, input: input)
-    [chart] = charts_in(ran.stdout) else panic("expected one chart")
+    chart = only_chart(ran.stdout)
     expect ran.exit_code == 0 and chart.is_final
     expect describe_board(chart.reads) == "170 [달빛 12화 100, 탑 3화 70, others 0]"
   })
@@ -1090,8 +1014,7 @@ test "escapes are read before a title is composed, and case and width still diff
       + ["cafe\u{301}", "caf\u{e9}", "Caf\u{e9}", "\u{ff43}af\u{e9}"]
         .map(title => event_at(title, "{midnight + 5s}", "like"))
         .join("")
-    [chart] =
-      charts_in(run_command(arguments, input: input).stdout) else panic("expected one chart")
+    chart = only_chart(run_command(arguments, input: input).stdout)
     expect describe_board(chart.reads) == "10 [달빛 12화 6, 탑 3화 4, others 0]"
     expect describe_board(chart.likes)
       == "4 [caf\u{e9} 2, Caf\u{e9} 1?, \u{ff43}af\u{e9} 1, others 0]"
@@ -1256,7 +1179,7 @@ test "the chart is exact, however the input is split into reads" (
     process.close_input()
     rejected = lines.count(line => line is :bad)
     expect process.wait_for_exit(1s) == min(rejected, 1)
-    [chart] = charts_in(process.stdout()) else panic("expected one chart")
+    chart = only_chart(process.stdout())
     expect chart.is_final and chart.pending == 0
     expect chart.reads.events == lines.count(line => line is :read(_))
     expect chart.likes.events == lines.count(line => line is :like(_))
@@ -1276,7 +1199,7 @@ test "a rounded chart agrees with a plain count" (lines: [Line; 30], step: Step)
   with_tool(() => {
     input = lines.map(line => line.text()).join("")
     ran = run_command("--top 2 --slice 1h --round {step}", input: input)
-    [chart] = charts_in(ran.stdout) else panic("expected one chart")
+    chart = only_chart(ran.stdout)
     expect chart.reads.events == lines.count(line => line is :read(_))
     expect chart.likes.events == lines.count(line => line is :like(_))
     expect chart.reads.top == top_two(step, episode => lines.count(line => line == :read(episode)))
