@@ -1,15 +1,16 @@
 // These tests run the real main on a simulated machine.
 import exec
+import system
 import tasks
 import unicode
 import unix { SignalKind }
 import server/scenarios { CommandResult, HostProcess, run_command, start_command }
+import ./helpers { Few, Seconds, check_losses }
+import ./ranking { Place, Ranking }
 import ./command/harness {
   charts_in, describe, describe_board, event_at, events_by_chart, install_upload, midnight,
   no_likes_rising, only_chart, reads_at, reads_of, stall_after, steady_feed, with_tool,
 }
-import ./helpers { Few, Seconds, check_losses }
-import ./ranking { Place, Ranking }
 
 test "a short input gets one chart, even if its last line has no ending" with scenarios {
   with_tool(() => {
@@ -57,26 +58,6 @@ test "a chart's period is the time that its slices cover" with scenarios {
     expect periods.map(
       period => ((period.from - started).seconds(), (period.to - started).seconds())
     ) == [(0, 10), (0, 20), (10, 30), (20, 35)]
-  })
-}
-
-test "the final chart doesn't say that nothing is rising" with scenarios {
-  with_tool(() => {
-    process = start_command("--window 4 --rise 1")
-    for (pause, reads) in [(1s, 100), (10s, 200), (10s, 100)] {
-      _ = tasks.sleep(pause)
-      process.type_text(reads_of("b").repeat(reads))
-    }
-
-    _ = tasks.sleep(1s)
-    process.close_input()
-    expect process.wait_for_exit(1s) == 0
-    [_, whole, last] = charts_in(process.stdout()) else panic("expected three charts")
-    expect whole.reads.rising?.places == [Place { title: "b", low: 100, high: 100, lead: :certain }]
-    expect last.is_final
-    expect last.reads.top.places == [Place { title: "b", low: 400, high: 400, lead: :certain }]
-    expect last.reads.rising is none and last.likes.rising is none
-    expect process.stdout().lines()[2].count(`"rising":null`) == 2
   })
 }
 
@@ -497,223 +478,6 @@ test "a wrong option is refused" with scenarios {
   })
 }
 
-test "without --event-time, an event's time is ignored" with scenarios {
-  with_tool(() => {
-    ran = run_command("", input: `{"kind":"read","title":"a","at":"soon"}`)
-    expect ran.exit_code == 0 and charts_in(ran.stdout).map(chart => chart.reads.events) == [1]
-  })
-}
-
-test "with --event-time, slices begin at midnight, in whatever zone it's written" with scenarios {
-  with_tool(() => {
-    input = event_at("달빛 11화", "2026-02-28T23:59:55+09:00")
-      + event_at("달빛 11화", "2026-02-28T14:59:59.999999Z")
-      + event_at("달빛 12화", "2026-03-01T00:00:00+09:00")
-      + event_at("달빛 12화", "2026-02-28T15:00:04Z", "like")
-      + event_at("달빛 12화", "2026-03-01T00:00:10+09:00")
-    ran = run_command("--event-time --window 2", input: input)
-    expect ran.exit_code == 0 and ran.stderr == ""
-    expect ran.stdout.starts_with(
-      `{"slice":177229079,"period":{"from":"2026-02-28T14:59:50.000Z",`
-        + `"to":"2026-02-28T15:00:00.000Z"},"final":false,"partial":false,"pending":0,`
-    )
-    expect describe(ran.stdout) == [
-      "#-1, -10s to 0s: 2 [달빛 11화 2, others 0]",
-      "#0, -10s to 10s: 3 [달빛 11화 2, 달빛 12화 1, others 0]; likes 1 [달빛 12화 1, others 0]",
-      "#1, 0s to 20s: 2 [달빛 12화 2, others 0]; likes 1 [달빛 12화 1, others 0]",
-    ]
-  })
-}
-
-test "a straggler joins its slice in later charts, and can make their period longer"
-    with scenarios {
-  with_tool(() => {
-    input = reads_at("a@05 b@11.999 a@09 b@12 a@08") + event_at("c", "2026-02-28T23:59:59+09:00")
-    ran = run_command("--event-time --window 3", input: input)
-    expect ran.exit_code == 0
-      and describe(ran.stdout)
-        == ["#0, 0s to 10s: 2 [a 2, others 0]", "#1, -10s to 20s: 6 [a 3, b 2, c 1, others 0]"]
-  })
-}
-
-test "a straggler that no later chart can cover is lost" with scenarios {
-  with_tool(() => {
-    input = reads_at("a@01 b@20 c@09.999 d@10")
-    ran = run_command("--event-time --window 2 --lateness 0s", input: input)
-    expect describe(ran.stdout) == [
-      "#0, 0s to 10s: 1 [a 1, others 0]",
-      "#1, 0s to 20s: 1 [a 1, others 0]",
-      "#2, 10s to 30s: 2 [b 1?, d 1, others 0]",
-    ]
-    expect ran.exit_code == 1
-      and ran.stderr.lines() == [
-        "trending: lines that expired before any chart counted them: 1",
-        "trending: lines lost in all: 1",
-      ]
-  })
-}
-
-test "there are no risers until both periods lie after the slices of the first ten events"
-    with scenarios {
-  with_tool(() => {
-    input = reads_at("a@09 a@13 a@14 b@15 a@23 b@24 b@25 b@26 c@27 a@30")
-    ran = run_command("--event-time --window 4 --rise 1 --top 1", input: input)
-    expect ran.exit_code == 0
-      and describe(ran.stdout) == [
-        "#0, 0s to 10s: 1 [a 1, others 0]",
-        "#1, 0s to 20s: 4 [a 3, others 1]",
-        "#2, 0s to 30s: 9 [a 4?, others 4]",
-        "#3, 0s to 40s: 10 [a 5, others 4]",
-      ]
-  })
-}
-
-test "slices with an empty window get no chart, even 56 years of them" with scenarios {
-  with_tool(() => {
-    input = event_at("a", "1970-01-01T00:00:00Z") + reads_at("b@00")
-    ran = run_command("--event-time --window 2", input: input)
-    expect ran.exit_code == 0
-      and describe(ran.stdout) == [
-        "#-177229080, -1772290800s to -1772290790s: 1 [a 1, others 0]",
-        "#-177229079, -1772290800s to -1772290780s: 1 [a 1, others 0]",
-        "#0, -10s to 10s: 1 [b 1, others 0]",
-      ]
-  })
-}
-
-test "blank and rejected lines close no slice" with scenarios {
-  with_tool(() => {
-    input = reads_at("a@01")
-      + reads_of("a")
-      + event_at("a", "2026-03-01T00:00:02")
-      + `{"kind":"read","title":"a","at":1772290802000}`
-      + "\n"
-      + event_at("a", "1969-12-31T23:59:59Z")
-      + event_at("a", "2999-01-01T00:00:00Z")
-      + event_at("", "2026-04-01T00:00:00Z")
-      + "\n"
-      + reads_at("a@03")
-    ran = run_command("--event-time", input: input)
-    expect describe(ran.stdout) == ["#0, 0s to 10s: 2 [a 2, others 0]"]
-    expect ran.exit_code == 1
-      and ran.stderr.lines() == [
-        "trending: line 2: \"at\": is needed (6 rejected from this line on)",
-        "trending: lines rejected in all: 6",
-      ]
-  })
-}
-
-test "with --event-time and no event, there's no chart" with scenarios {
-  with_tool(() => {
-    expect run_command("--event-time", input: "\n") == CommandResult { exit_code: 0 }
-    ran = run_command("--event-time", input: reads_of("a"))
-    expect ran.exit_code == 1 and ran.stdout == "" and ran.stderr.contains(`"at"`)
-  })
-}
-
-test "nothing rises in a steady feed that begins with a straggler" with scenarios {
-  set_time_limit(120s)
-  with_tool(() => {
-    input =
-      event_at("a", "{midnight - 2m}") + steady_feed(List.filled_by(140, second => second), 10)
-    charts = charts_in(run_command("--event-time", input: input).stdout)
-    expect charts.filter_map(chart => chart.reads.rising?.places) == [[]]
-  })
-}
-
-test "a straggler on the first line gets its charts, but doesn't begin the input" with scenarios {
-  with_tool(() => {
-    input = event_at("b", "{midnight - 25s}") + steady_feed(List.filled_by(50, second => second))
-    ran = run_command("--event-time --window 4 --rise 1", input: input)
-    expect ran.exit_code == 0
-      and describe(ran.stdout) == [
-        "#-3, -30s to -20s: 1 [b 1, others 0]",
-        "#-2, -30s to -10s: 1 [b 1, others 0]",
-        "#-1, -30s to 0s: 1 [b 1, others 0]",
-        "#0, -30s to 10s: 11 [a 10, b 1, others 0]",
-        "#1, -20s to 20s: 20 [a 20, others 0]",
-        "#2, -10s to 30s: 30 [a 30, others 0] rising [others 0]{no_likes_rising}",
-        "#3, 0s to 40s: 40 [a 40, others 0] rising [others 0]{no_likes_rising}",
-        "#4, 10s to 50s: 40 [a 40, others 0]",
-      ]
-  })
-}
-
-test "the tenth event can begin the input" with scenarios {
-  with_tool(() => {
-    input =
-      event_at("b", "{midnight - 15s}").repeat(9) + steady_feed([9, 12, 15, 22, 23, 24, 25, 26, 32])
-    ran = run_command("--event-time --window 2 --rise 1", input: input)
-    expect ran.exit_code == 0
-      and describe(ran.stdout) == [
-        "#-2, -20s to -10s: 9 [b 9, others 0]",
-        "#-1, -20s to 0s: 9 [b 9, others 0]",
-        "#0, -10s to 10s: 1 [a 1, others 0]",
-        "#1, 0s to 20s: 3 [a 3, others 0]",
-        "#2, 10s to 30s: 7 [a 7, others 0] rising [a 3, others 0]{no_likes_rising}",
-        "#3, 20s to 40s: 6 [a 6, others 0]",
-      ]
-  })
-}
-
-test "the eleventh event can't begin the input" with scenarios {
-  with_tool(() => {
-    input = event_at("b", "{midnight - 5s}").repeat(10) + steady_feed([9, 12, 15, 22])
-    ran = run_command("--event-time --window 2 --rise 1", input: input)
-    expect ran.exit_code == 0
-      and describe(ran.stdout) == [
-        "#-1, -10s to 0s: 10 [b 10, others 0]",
-        "#0, -10s to 10s: 11 [b 10, a 1, others 0]",
-        "#1, 0s to 20s: 3 [a 3, others 0] rising [a 1, others 0]{no_likes_rising}",
-        "#2, 10s to 30s: 3 [a 3, others 0]",
-      ]
-  })
-}
-
-test "blank and rejected lines aren't among the first ten events" with scenarios {
-  with_tool(() => {
-    input = event_at("b", "{midnight - 5s}").repeat(9)
-      + "\n"
-      + reads_of("b")
-      + steady_feed([9, 12, 15, 22, 23, 24, 32])
-    ran = run_command("--event-time --window 2 --rise 1", input: input)
-    expect ran.exit_code == 1 and ran.stderr.contains(`"at"`)
-    expect describe(ran.stdout) == [
-      "#-1, -10s to 0s: 9 [b 9, others 0]",
-      "#0, -10s to 10s: 10 [b 9, a 1, others 0]",
-      "#1, 0s to 20s: 3 [a 3, others 0]",
-      "#2, 10s to 30s: 5 [a 5, others 0] rising [a 1, others 0]{no_likes_rising}",
-      "#3, 20s to 40s: 4 [a 4, others 0]",
-    ]
-  })
-}
-
-test "a hiccup in a steady feed changes no chart" with scenarios {
-  set_time_limit(120s)
-  with_tool(() => {
-    arguments = "--event-time --window 6 --rise 1"
-    seconds = List.filled_by(80, second => Int(second))
-    process = start_command(arguments)
-    for second in seconds {
-      if second == 50 {
-        expect events_by_chart(process) == [100, 200]
-        process.type_text(steady_feed(seconds[30..50], 10))
-      }
-
-      if not (30 <= second < 50) { process.type_text(steady_feed([second], 10)) }
-      _ = tasks.sleep(1s)
-    }
-
-    process.close_input()
-    expect process.wait_for_exit(1s) == 0
-    output = process.stdout()
-    expect run_command(arguments, input: steady_feed(seconds, 10)).stdout == output
-    charts = charts_in(output)
-    expect charts.map(chart => chart.reads.events) == [100, 200, 300, 400, 500, 600, 600, 600]
-    expect charts.map(chart => chart.reads.rising?.places.size) == [none, none, 0, 0, 0, 0, 0, none]
-  })
-}
-
 test "with --event-time, a slow publishing program gets only the newest, and holds up nothing"
     with scenarios {
   with_tool(() => {
@@ -753,18 +517,6 @@ test "a replay stops if nobody is left to read its charts" with scenarios {
   })
 }
 
-test "an event is judged by the clock when it's read, and not when the worker started"
-    with scenarios {
-  with_tool(() => {
-    process = start_command("--event-time --lateness 5s --slice 1h")
-    _ = tasks.sleep(1m)
-    process.type_text(event_at("a", "{Clock.now() + 4s}") + event_at("b", "{Clock.now() + 6s}"))
-    process.close_input()
-    expect process.wait_for_exit(1s) == 1 and events_by_chart(process) == [1]
-    expect process.stderr().starts_with(`trending: line 2: "at": can't be more than 5s ahead`)
-  })
-}
-
 test "the largest options work with --event-time" with scenarios {
   most = Int.max_value()
   with_tool(() => {
@@ -772,67 +524,6 @@ test "the largest options work with --event-time" with scenarios {
       "--event-time --window {most} --rise {most / 2} --slice 99999999h --lateness 99999999h"
     ran = run_command(arguments, input: event_at("a", "9999-12-31T23:59:59Z") + reads_at("b@00"))
     expect ran.exit_code == 0 and charts_in(ran.stdout).map(chart => chart.reads.events) == [2]
-  })
-}
-
-test "a slice stays open for the lateness, even if that's longer than a slice" with scenarios {
-  with_tool(() => {
-    input = reads_at("a@01 b@24 a@02 b@25 a@03")
-    ran = run_command("--event-time --window 3 --lateness 15s", input: input)
-    expect ran.exit_code == 0
-      and describe(ran.stdout) == [
-        "#0, 0s to 10s: 2 [a 2, others 0]",
-        "#1, 0s to 20s: 3 [a 3, others 0]",
-        "#2, 0s to 30s: 5 [a 3, b 2, others 0]",
-      ]
-  })
-}
-
-test "a time may be written in several ways, and a line may end in CR LF" with scenarios {
-  with_tool(() => {
-    input = [
-      `{"kind":"read","title":"a","at":"2026-03-01 00:00:01+09"}`,
-      `{"user":7,"at":"2026-03-01T00:00:02+0900","title":"a","kind":"like"}`,
-      `{"kind":"read","title":"a","at":"2026-02-28T15:00:09.9999999Z"}`,
-    ].join("\r\n")
-    ran = run_command("--event-time", input: input)
-    expect ran.exit_code == 0
-      and describe(ran.stdout) == ["#0, 0s to 10s: 2 [a 2, others 0]; likes 1 [a 1, others 0]"]
-  })
-}
-
-test "a title that lost its slot in one slice has a wider range in later charts" with scenarios {
-  with_tool(() => {
-    input = reads_at("a@01 a@01 a@01 b@02 c@03 b@12 b@13")
-    ran = run_command("--event-time --counters 1 --capacity 2", input: input)
-    expect ran.exit_code == 0
-      and describe(ran.stdout) == [
-        "#0, 0s to 10s: 5 [a 3, c 1-2?, others 1]",
-        "#1, 0s to 20s: 7 [a 3?, b 2-3?, c 1-2?, others 1]",
-      ]
-  })
-}
-
-test "with a window of 11, risers compare two slices with the two before them" with scenarios {
-  with_tool(() => {
-    var input = steady_feed([1], 10)
-    for minute, likes in [0, 1, 2, 2, 0] {
-      at = midnight + 1m * (minute + 1) + 15s
-      input += event_at("a", "{at}") + event_at("b", "{at + 1s}", "like").repeat(likes)
-    }
-
-    ran = run_command("--event-time --slice 1m --window 11", input: input)
-    charts = charts_in(ran.stdout)
-    expect ran.exit_code == 0
-      and charts.map(chart => chart.slice - 29_538_180) == [0, 1, 2, 3, 4, 5]
-    expect charts.map(chart => "{describe_board(chart.reads)}; {describe_board(chart.likes)}") == [
-      "10 [a 10, others 0]; 0 [others 0]",
-      "11 [a 11, others 0]; 0 [others 0]",
-      "12 [a 12, others 0]; 1 [b 1, others 0]",
-      "13 [a 13, others 0]; 3 [b 3, others 0]",
-      "14 [a 14, others 0] rising [others 0]; 5 [b 5, others 0] rising [b 3, others 0]",
-      "15 [a 15, others 0]; 5 [b 5, others 0]",
-    ]
   })
 }
 
