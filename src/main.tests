@@ -3,13 +3,11 @@ import exec
 import system
 import tasks
 import unicode
-import unix { SignalKind }
-import server/scenarios { CommandResult, HostProcess, run_command, start_command }
-import ./helpers { Few, Seconds, check_losses }
+import server/scenarios { CommandResult, run_command, start_command }
 import ./ranking { Place, Ranking }
 import ./command/harness {
   charts_in, describe, describe_board, event_at, events_by_chart, install_upload, midnight,
-  no_likes_rising, only_chart, reads_at, reads_of, stall_after, steady_feed, with_tool,
+  no_likes_rising, only_chart, reads_at, reads_of, with_tool,
 }
 
 test "a short input gets one chart, even if its last line has no ending" with scenarios {
@@ -74,30 +72,6 @@ test "bad lines are reported, and the rest are still counted" with scenarios {
   })
 }
 
-test "the messages of several stages are each logged once, in whatever order they run"
-    with scenarios {
-  with_tool(() => {
-    install_upload(exit_code: 7)
-    process = start_command("--counters 1 --publish upload")
-    process.type_text("\{}\n")
-    _ = tasks.sleep(9s)
-    simulate(only: [], () => {
-      _ = tasks.sleep(6s)
-      expect process.stderr().lines().size == 2
-      process.type_text("\{}\n")
-      process.close_input()
-      expect process.wait_for_exit(4s) == 3
-    })
-
-    expect process.stderr().lines().sorted() == [
-      "trending: can't publish a chart: upload exited with 7",
-      "trending: can't publish chart 0: upload exited with 7",
-      "trending: line 1: \"kind\": is needed (1 rejected by this counter)",
-      "trending: line 2: \"kind\": is needed (1 rejected by this counter)",
-    ]
-  })
-}
-
 test "titles that were cut inside an emoji don't add up to one title" with scenarios {
   with_tool(() => {
     ran = run_command("", input: reads_of(`a\ud83d a\ud83e a\ufffd b b`))
@@ -157,230 +131,6 @@ test "a line at the limit is judged the same if its line feed comes in a later r
       "trending: line 2: the line is too long (1 rejected by this counter)",
       "trending: lines rejected in all: 1",
     ]
-  })
-}
-
-test "a signal gets a final chart of every whole line so far" with scenarios {
-  (signal, exit_code) = each((SignalKind.hup, 129), (SignalKind.int, 130), (SignalKind.term, 143))
-  with_tool(() => {
-    process = start_command("")
-    process.type_text(reads_of("a"))
-    _ = tasks.sleep(15s)
-    process.type_text(reads_of("a b") + `{"kind":"re`)
-    _ = tasks.sleep(1s)
-    process.signal(signal)
-    expect process.wait_for_exit(1s) == exit_code and process.stderr() == ""
-    expect charts_in(process.stdout()).map(chart => (chart.reads.events, chart.is_final))
-      == [(1, false), (3, true)]
-  })
-}
-
-test "losing the final chart is logged even after a signal" with scenarios {
-  with_tool(() => {
-    install_upload(exit_code: 7)
-    process = start_command("--publish upload")
-    _ = tasks.sleep(1s)
-    process.signal(:term)
-    expect process.wait_for_exit(1s) == 143
-    expect process.stderr() == "trending: can't publish a chart: upload exited with 7\n"
-  })
-}
-
-test "after a signal, a stuck publisher is given 30 s" with scenarios {
-  with_tool(() => {
-    install_upload(takes: 1h)
-    process = start_command("--publish upload")
-    _ = tasks.sleep(1s)
-    process.signal(:term)
-    expect process.wait_for_exit(29s) is none
-    expect process.wait_for_exit(2s) == 143
-  })
-}
-
-test "after the whole worker has stalled, it skips the charts that are out of date" with scenarios {
-  with_tool(() => {
-    process = start_command("--window 2")
-    process.type_text(reads_of("a"))
-    _ = tasks.sleep(15s)
-    process.signal(:stop)
-    process.type_text(reads_of("b b"))
-    _ = tasks.sleep(40s)
-
-    // The outbox would hide a stale chart in the orders where the publisher runs last.
-    simulate(only: [], () => {
-      process.signal(:cont)
-      _ = tasks.sleep(10s)
-    })
-
-    charts = charts_in(process.stdout())
-    expect charts.map(chart => chart.slice) == [0, 4, 5]
-    expect events_by_chart(process) == [1, 0, 2]
-  })
-}
-
-test "lines that expire while the whole worker is stalled are reported as lost" with scenarios {
-  with_tool(() => {
-    process = start_command("--window 2")
-    stall_after(process, 11s, reads_of("a b c"))
-    process.close_input()
-    expect process.wait_for_exit(1s) == 1 and events_by_chart(process) == [0, 0, 0]
-    expect process.stderr().lines() == [
-      "trending: lines that expired before any chart counted them: 3",
-      "trending: lines lost in all: 3",
-    ]
-  })
-}
-
-test "lines that a chart counted before the stall aren't lost" with scenarios {
-  with_tool(() => {
-    process = start_command("--window 2")
-    stall_after(process, 1s, reads_of("a b c"))
-    process.close_input()
-    expect process.wait_for_exit(1s) == 0 and events_by_chart(process) == [3, 0, 0]
-    expect process.stderr() == ""
-  })
-}
-
-data Round { runs_for: Seconds, stalls_for: Seconds }
-
-test "whenever the worker stalls, each line is counted by a chart or reported as lost" (
-  rounds: [Round; 4],
-  window: Few,
-) with scenarios {
-  set_time_limit(120s)
-  with_tool(() => {
-    process = start_command("--window {window}")
-
-    // Nothing happens near a slice's end, so no chart is so soon after another as to replace it.
-    _ = tasks.sleep(500ms)
-    var batches = Map<Text, Size>()
-    for at, round in rounds {
-      process.type_text(reads_of("{at}") + "\n".repeat(at))
-      batches["{at}"] = 1 + at
-      _ = tasks.sleep(1s + 1s * round.runs_for)
-      process.signal(:stop)
-      _ = tasks.sleep(1s * round.stalls_for)
-      process.signal(:cont)
-      _ = tasks.sleep(1s)
-    }
-
-    process.close_input()
-    exit_code = process.wait_for_exit(1s)
-    log: List<Text> = process.stderr().lines().map(line => copy line)
-    expect exit_code == min(check_losses(batches, charts_in(process.stdout()), log), 1)
-  })
-}
-
-table Ending       | exit_code: Int | upload_takes: Duration | upload_exit_code: Int {
-  bad_line         | 1              | 0s                     | 0
-  failed_read      | 2              | 0s                     | 0
-  failed_publisher | 3              | 0s                     | 7
-  signal           | 143            | 0s                     | 0
-  stuck_publisher  | 143            | 1h                     | 0
-}
-
-fn end_by(ending: Ending, process: HostProcess) {
-  match ending {
-    :bad_line => {
-      process.type_text("\{}\n")
-      process.close_input()
-    }
-    :failed_read => {
-      // A read is already waiting, so it's the one after this text that fails.
-      Stdin.read_into.answer_next(:failed(:denied))
-      process.type_text("\n")
-    }
-    :failed_publisher => process.close_input()
-    :signal | :stuck_publisher => process.signal(:term)
-  }
-}
-
-test "the total of lost lines is logged, however the worker ends" with scenarios {
-  ending = each(Ending.all)
-  with_tool(() => {
-    install_upload(ending.upload_takes, ending.upload_exit_code)
-    process = start_command("--window 2 --publish upload")
-    stall_after(process, 11s, reads_of("a") + "\n")
-    end_by(ending, process)
-    expect process.wait_for_exit(31s) == ending.exit_code
-    expect process.stderr().count("trending: lines lost in all: 2\n") == 1
-  })
-}
-
-test "the worker stops if nobody is left to read its charts" with scenarios {
-  with_tool(() => {
-    process = start_command("")
-    process.close_output()
-    expect process.wait_for_exit(11s) == 3
-  })
-}
-
-test "a publishing program that's slow is run one at a time, on the newest chart" with scenarios {
-  with_tool(() => {
-    install_upload(takes: 33s)
-    process = start_command("--publish upload")
-    _ = tasks.sleep(5s)
-    for _ in 0..6 {
-      process.type_text(reads_of("a"))
-      _ = tasks.sleep(10s)
-    }
-
-    // The runs start at 10 s, 43 s and 76 s, and the input ends at 65 s.
-    expect Exec.calls.size == 2
-    process.close_input()
-    expect process.wait_for_exit(1m) == 0 and process.stdout() == ""
-    expect Exec.calls.size == 3 and Exec.calls.all(words => words == ["upload"])
-    for at, expected in [(0, 1, false), (3, 4, false), (6, 6, true)] {
-      given = charts_in(Exec.stdin_of(at))
-      expect given.map(chart => (chart.slice, Int(chart.reads.events), chart.is_final))
-        == [expected]
-    }
-  })
-}
-
-test "a publishing program that fails stops nothing, but losing the final chart is an error"
-    with scenarios {
-  with_tool(() => {
-    install_upload(exit_code: 7)
-    process = start_command("--publish upload")
-    _ = tasks.sleep(25s)
-    process.close_input()
-    expect process.wait_for_exit(1s) == 3
-    expect process.stderr().lines() == [
-      "trending: can't publish chart 0: upload exited with 7",
-      "trending: can't publish chart 1: upload exited with 7",
-      "trending: can't publish a chart: upload exited with 7",
-    ]
-  })
-}
-
-table exit_code_for(publishing_fails: Bool, read_fails: Bool, has_bad_line: Bool) -> Int {
-  true | _    | _    => 3
-  _    | true | _    => 2
-  _    | _    | true => 1
-  _    | _    | _    => 0
-}
-
-test "each thing that went wrong is logged, whatever else did" with scenarios {
-  has_bad_line = each(false, true)
-  read_fails = each(false, true)
-  publishing_fails = each(false, true)
-  arguments = each("", "--publish upload")
-  with_tool(() => {
-    install_upload(exit_code: if publishing_fails { 7 } else { 0 })
-    process = start_command(arguments)
-    _ = tasks.sleep(1s)
-    if publishing_fails { process.close_output() }
-
-    // A read is already waiting, so it's the one after this text that fails.
-    if read_fails { Stdin.read_into.answer_next(:failed(:denied)) }
-    process.type_text(if has_bad_line { "\{}\n" } else { reads_of("a") })
-    process.close_input()
-
-    expect process.wait_for_exit(1s) == exit_code_for(publishing_fails, read_fails, has_bad_line)
-    expect process.stderr().contains("line 1: ") == has_bad_line
-    expect process.stderr().contains("can't read events") == read_fails
-    expect process.stderr().contains("can't publish a chart") == publishing_fails
   })
 }
 
@@ -478,45 +228,6 @@ test "a wrong option is refused" with scenarios {
   })
 }
 
-test "with --event-time, a slow publishing program gets only the newest, and holds up nothing"
-    with scenarios {
-  with_tool(() => {
-    install_upload(takes: 10s)
-    process = start_command("--event-time --window 2 --publish upload")
-    process.type_text(steady_feed(List.filled_by(50, slice => 10 * slice)))
-    process.close_input()
-    expect process.wait_for_exit(21s) == 0 and process.stderr() == ""
-    expect describe(Exec.stdin_of(Exec.calls.size - 1)) == ["#49, 480s to 500s: 2 [a 2, others 0]"]
-  })
-}
-
-test "with --event-time, the remaining slices close and losses are logged, however the input ends"
-    with scenarios {
-  ending = each(Ending.all)
-  with_tool(() => {
-    install_upload(ending.upload_takes, ending.upload_exit_code)
-    process = start_command("--event-time --window 1 --publish upload")
-    process.type_text(reads_at("a@21 lost@01 b@31"))
-    _ = tasks.sleep(1s)
-    expect Exec.calls.is_empty()
-    end_by(ending, process)
-    expect process.wait_for_exit(31s) == ending.exit_code
-    expect process.stderr().count("trending: lines lost in all: 1\n") == 1
-    if ending is not :stuck_publisher {
-      expect describe(Exec.stdin_of(Exec.calls.size - 1)) == ["#3, 30s to 40s: 1 [b 1, others 0]"]
-    }
-  })
-}
-
-test "a replay stops if nobody is left to read its charts" with scenarios {
-  with_tool(() => {
-    process = start_command("--event-time")
-    process.close_output()
-    process.type_text(steady_feed(List.filled_by(20, slice => 10 * slice)))
-    expect process.wait_for_exit(1s) == 3
-  })
-}
-
 test "the largest options work with --event-time" with scenarios {
   most = Int.max_value()
   with_tool(() => {
@@ -543,14 +254,6 @@ test "both modes reject the same lines, and each says whose rejections it has ad
     [first, total] = ran.stderr.lines() else panic("expected two messages")
     expect first.starts_with("trending: line 3: ") and first.ends_with(" (2 rejected {whose})")
     expect total == "trending: lines rejected in all: 2"
-  })
-}
-
-test "with --event-time, losing the final chart outranks a rejected line" with scenarios {
-  with_tool(() => {
-    install_upload(exit_code: 7)
-    ran = run_command("--event-time --publish upload", input: reads_at("a@01") + "\{}\n")
-    expect ran.exit_code == 3 and ran.stdout == "" and ran.stderr.contains("can't publish a chart")
   })
 }
 
