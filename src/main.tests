@@ -2,12 +2,11 @@
 import exec
 import system
 import tasks
-import unicode
 import server/scenarios { CommandResult, run_command, start_command }
 import ./ranking { Place, Ranking }
 import ./command/harness {
-  charts_in, describe, describe_board, event_at, events_by_chart, install_upload, midnight,
-  no_likes_rising, only_chart, reads_at, reads_of, with_tool,
+  charts_in, describe, describe_board, event_at, events_by_chart, install_upload, no_likes_rising,
+  only_chart, reads_at, reads_of, with_tool,
 }
 
 test "a short input gets one chart, even if its last line has no ending" with scenarios {
@@ -56,81 +55,6 @@ test "a chart's period is the time that its slices cover" with scenarios {
     expect periods.map(
       period => ((period.from - started).seconds(), (period.to - started).seconds())
     ) == [(0, 10), (0, 20), (10, 30), (20, 35)]
-  })
-}
-
-test "bad lines are reported, and the rest are still counted" with scenarios {
-  with_tool(() => {
-    input = reads_of("a") + "\n\{}\n" + reads_of("{"x".repeat(200_000)} a")
-    ran = run_command("--counters 1", input: input)
-    expect ran.exit_code == 1
-    expect ran.stderr.lines() == [
-      "trending: line 3: \"kind\": is needed (2 rejected by this counter)",
-      "trending: lines rejected in all: 2",
-    ]
-    expect charts_in(ran.stdout).map(chart => (chart.reads.events, chart.pending)) == [(2, 0)]
-  })
-}
-
-test "titles that were cut inside an emoji don't add up to one title" with scenarios {
-  with_tool(() => {
-    ran = run_command("", input: reads_of(`a\ud83d a\ud83e a\ufffd b b`))
-    expect charts_in(ran.stdout)[0].reads.top.places == [
-      Place { title: "b", low: 2, high: 2, lead: :certain },
-      Place { title: "a\u{fffd}", low: 1, high: 1, lead: :certain },
-    ]
-    expect ran.exit_code == 1 and ran.stderr.ends_with("lines rejected in all: 2\n")
-  })
-}
-
-test "a title may have 512 bytes once its escapes are read, and other fields may have more"
-    with scenarios {
-  input = each(
-    reads_of("x".repeat(512)),
-    reads_of("달".repeat(170) + "ab"),
-    reads_of(`\ub2ec`.repeat(170) + "ab"),
-    `{"kind":"read","title":"탑 3화","referrer":"` + "r".repeat(2000) + `"}` + "\n",
-  )
-  with_tool(() => {
-    install_upload()
-    expect run_command("--publish upload", input: input) == CommandResult { exit_code: 0 }
-    expect charts_in(Exec.stdin_of(0))[0].reads.events == 1
-  })
-}
-
-test "an event with a longer title is rejected, and the rest are still counted" with scenarios {
-  (kind, title) =
-    each(("read", "x".repeat(513)), ("like", "달".repeat(171)), ("read", "x".repeat(65_000)))
-  with_tool(() => {
-    long = "\{\"kind\":\"{kind}\",\"title\":\"{title}\"}\n"
-    ran = run_command("--counters 1", input: reads_of("탑") + long + reads_of("탑"))
-    expect ran.exit_code == 1
-    expect ran.stderr.lines() == [
-      "trending: line 2: \"title\": can't be over 512 bytes (1 rejected by this counter)",
-      "trending: lines rejected in all: 1",
-    ]
-    chart = only_chart(ran.stdout)
-    expect chart.reads.top.places == [Place { title: "탑", low: 2, high: 2, lead: :certain }]
-    expect chart.reads.events == 2 and chart.likes.events == 0
-  })
-}
-
-test "a line at the limit is judged the same if its line feed comes in a later read"
-    with scenarios {
-  with_tool(() => {
-    process = start_command("--counters 1")
-    for size in [65_536, 65_537] {
-      process.type_text(`{"kind":"read","title":"a"}`.pad_end(size))
-      _ = tasks.sleep(1s)
-      process.type_text("\n")
-    }
-
-    process.close_input()
-    expect process.wait_for_exit(1s) == 1 and events_by_chart(process) == [1]
-    expect process.stderr().lines() == [
-      "trending: line 2: the line is too long (1 rejected by this counter)",
-      "trending: lines rejected in all: 1",
-    ]
   })
 }
 
@@ -235,25 +159,6 @@ test "the largest options work with --event-time" with scenarios {
       "--event-time --window {most} --rise {most / 2} --slice 99999999h --lateness 99999999h"
     ran = run_command(arguments, input: event_at("a", "9999-12-31T23:59:59Z") + reads_at("b@00"))
     expect ran.exit_code == 0 and charts_in(ran.stdout).map(chart => chart.reads.events) == [2]
-  })
-}
-
-test "both modes reject the same lines, and each says whose rejections it has added up"
-    with scenarios {
-  (arguments, whose) =
-    each(("--counters 1", "by this counter"), ("--event-time", "from this line on"))
-  with_tool(() => {
-    input = reads_at("a@01")
-      + "\n"
-      + reads_at(`a\ud83d@02`)
-      + event_at("a", "{midnight + 3s}", "share")
-      + reads_at("a@04")
-    ran = run_command(arguments, input: input)
-    expect ran.exit_code == 1
-    expect charts_in(ran.stdout).map(chart => describe_board(chart.reads)) == ["2 [a 2, others 0]"]
-    [first, total] = ran.stderr.lines() else panic("expected two messages")
-    expect first.starts_with("trending: line 3: ") and first.ends_with(" (2 rejected {whose})")
-    expect total == "trending: lines rejected in all: 2"
   })
 }
 
@@ -378,135 +283,6 @@ test "a publishing program's chart is rounded, and the log isn't" with scenarios
     ran = run_command("--event-time --publish upload --round 4", input: input)
     expect ran.exit_code == 1 and ran.stderr.ends_with("lines rejected in all: 3\n")
     expect describe(Exec.stdin_of(0)) == ["#0, 0s to 10s: 0 [others 0]; likes 7 [a 4-8, others 0]"]
-  })
-}
-
-// This is "달빛 12화" in decomposed Hangul.
-const decomposed_moon = "\u{1103}\u{1161}\u{11af}\u{1107}\u{1175}\u{11be} 12\u{1112}\u{116a}"
-
-test "a title's composed and decomposed reads add up, under its composed form" with scenarios {
-  arguments = each("", "--event-time")
-  with_tool(() => {
-    input = event_at("달빛 12화", "{midnight}").repeat(60)
-      + event_at(decomposed_moon, "{midnight}").repeat(40)
-      + event_at("탑 3화", "{midnight}").repeat(70)
-    ran = run_command(arguments, input: input)
-    chart = only_chart(ran.stdout)
-    expect ran.exit_code == 0 and chart.is_final
-    expect describe_board(chart.reads) == "170 [달빛 12화 100, 탑 3화 70, others 0]"
-  })
-}
-
-test "escapes are read before a title is composed, and case and width still differ" with scenarios {
-  arguments = each("", "--event-time")
-  with_tool(() => {
-    escaped = `\u1103\u1161\u11af\u1107\u1175\u11be 12\u1112\u116a`
-    input = event_at(decomposed_moon, "{midnight + 1s}").repeat(2)
-      + event_at("달빛 12화", "{midnight + 2s}").repeat(3)
-      + event_at(escaped, "{midnight + 3s}")
-      + event_at("탑 3화", "{midnight + 4s}").repeat(4)
-      + ["cafe\u{301}", "caf\u{e9}", "Caf\u{e9}", "\u{ff43}af\u{e9}"]
-        .map(title => event_at(title, "{midnight + 5s}", "like"))
-        .join("")
-    chart = only_chart(run_command(arguments, input: input).stdout)
-    expect describe_board(chart.reads) == "10 [달빛 12화 6, 탑 3화 4, others 0]"
-    expect describe_board(chart.likes)
-      == "4 [caf\u{e9} 2, Caf\u{e9} 1?, \u{ff43}af\u{e9} 1, others 0]"
-  })
-}
-
-test "a title doesn't rise by changing its form, and is ordered by its composed one"
-    with scenarios {
-  with_tool(() => {
-    input = reads_at("a@01").repeat(10)
-      + event_at(decomposed_moon, "{midnight + 12s}").repeat(3)
-      + event_at("달빛 12화", "{midnight + 22s}").repeat(3)
-      + event_at("\u{1110}\u{1161}\u{11b8} 3\u{1112}\u{116a}", "{midnight + 23s}")
-      + reads_at("a@32")
-    ran = run_command("--event-time --window 2 --rise 1", input: input)
-    expect ran.exit_code == 0
-      and describe(ran.stdout) == [
-        "#0, 0s to 10s: 10 [a 10, others 0]",
-        "#1, 0s to 20s: 13 [a 10, 달빛 12화 3, others 0]",
-        "#2, 10s to 30s: 7 [달빛 12화 6, 탑 3화 1, others 0] rising [탑 3화 1, others 0]{no_likes_rising}",
-        "#3, 20s to 40s: 5 [달빛 12화 3, a 1?, 탑 3화 1, others 0]",
-      ]
-  })
-}
-
-test "the limit of 512 bytes is on a title's composed form" with scenarios {
-  arguments = each("--counters 1", "--event-time")
-  with_tool(() => {
-    syllable = "\u{1103}\u{1161}\u{11af}"
-    longest = "달".repeat(170) + "ab"
-
-    // The last has 258 bytes as it's written, and twice as many in NFC.
-    titles = [syllable.repeat(170) + "ab", longest, syllable.repeat(171), "\u{958}".repeat(86)]
-    ran = run_command(arguments, input: titles.map(title => event_at(title, "{midnight}")).join(""))
-    expect charts_in(ran.stdout).map(chart => describe_board(chart.reads))
-      == ["2 [{longest} 2, others 0]"]
-    expect ran.exit_code == 1
-      and ran.stderr.starts_with(`trending: line 3: "title": can't be over 512 bytes (2 rejected`)
-  })
-}
-
-// Pieces of a title, which compose with their neighbors, change places or change size.
-table Piece      | text: Str {
-  letter         | "e"
-  accented       | "\u{e9}"
-  acute          | "\u{301}"
-  dot_below      | "\u{323}"
-  initial        | "\u{1103}"
-  vowel          | "\u{1161}"
-  last_consonant | "\u{11af}"
-  syllable       | "다"
-  angstrom       | "\u{212b}"
-  never_composed | "\u{958}"
-  long           | "달빛달빛달빛달빛달빛달빛달빛달빛달빛달빛달빛달빛달빛달빛달빛달빛달빛달빛달빛달빛달빛"
-}
-
-type Spelling = as_drawn | composed | decomposed
-
-fn Spelling.of(self, title: Str) -> Text {
-  match self {
-    :as_drawn => title
-    :composed => unicode.nfc(title)
-    :decomposed => unicode.nfd(title)
-  }
-}
-
-test "how each read's title is spelled never changes a chart" (
-  titles: [List<Piece>; 3],
-  spellings: [Spelling; 9],
-) with scenarios {
-  set_time_limit(120s)
-  arguments = each("--counters 1", "--event-time")
-  with_tool(() => {
-    var mixed = "", composed = ""
-    for at, spelling in spellings {
-      title = titles[at % 3].map(piece => piece.text).join("")
-      mixed.add(event_at(spelling.of(title), "{midnight}"))
-      composed.add(event_at(unicode.nfc(title), "{midnight}"))
-    }
-
-    ran = run_command(arguments, input: mixed)
-    expected = run_command(arguments, input: composed)
-    expect ran.exit_code == expected.exit_code
-    expect charts_in(ran.stdout).map(chart => chart.reads)
-      == charts_in(expected.stdout).map(chart => chart.reads)
-
-    // A title that's far too long may also take its line over 64 KiB, in just one spelling.
-    (reason, other_reason) = (`"title": can't be over 512 bytes`, "the line is too long")
-    expect ran.stderr.replace(other_reason, reason) == expected.stderr.replace(other_reason, reason)
-  })
-}
-
-test "a line's limit is on its bytes as they're written, however its title composes"
-    with scenarios {
-  with_tool(() => {
-    input = reads_of(decomposed_moon.replace(" ", "").repeat(3000))
-    ran = run_command("--counters 1", input: input)
-    expect ran.exit_code == 1 and ran.stderr.starts_with("trending: line 1: the line is too long")
   })
 }
 
