@@ -152,7 +152,7 @@ test "nothing rises in a steady feed, wherever it begins, and after whichever st
   expect not risers.is_empty() and risers.all(places => places.is_empty())
 }
 
-// The rest of this file compares whole runs with a slow model, which follows the ticket's words.
+// The rest of this file compares whole runs with a slow model, which follows README.md's rules.
 type Jump = Int where -35 <= it <= 45
 
 // An event is some seconds after the line before it, or before it. Its title is its line's index.

@@ -1,6 +1,6 @@
-// Reads standard input in pieces of whole lines. Parsing them is left to the counters, which can
-// do it in parallel. A batching `streams.LineReader` won't do here, since it holds lines back until
-// its batch is full, which would put them in a later slice.
+// Reads standard input in pieces of whole lines, which each mode parses in its own stage. A
+// batching `streams.LineReader` won't do here, since it holds lines back until its batch is full.
+// That would put them in a later slice, or with --event-time delay the charts that they close.
 import io
 import tasks
 import ./lines { Cutter, Lines }

@@ -7,7 +7,7 @@ pub spec fn is_too_long(line: [u8]) -> Bool { line.size > 65_536 }
 
 // A piece of the input, with a line feed between each two lines. Lines are numbered from 1.
 pub type Lines { pub readonly first: Size, pub readonly count: Size, pub readonly bytes: List<u8> }
-  // The ledger is told to expect as many lines as a counter will find.
+  // The count can stand for the lines, as it does in the ledger, before anyone has split them.
   claim @count == @bytes.parts('\n').size
 
 pub fn Lines.new(first: Size, take bytes: List<u8>) -> Lines {
@@ -70,7 +70,7 @@ pub fn Cutter.add(edit self, chunk: [u8]) -> Lines? {
   @stream = proof_only(@stream + chunk)
   @unfinished.extend(head)
   some(rest) = tail else {
-    // Only enough of an overlong line is kept for a counter to reject it.
+    // Only enough of an overlong line is kept for it to be rejected.
     @unfinished.truncate(max_line_bytes + 1)
     return none
   }

@@ -4,8 +4,8 @@ import exec
 import system
 import tasks
 import server/scenarios { CommandResult, run_command }
-import ./ranking { Place }
 import ./command/harness { charts_in, describe_board, event_at, reads_at, reads_of, with_tool }
+import ./ranking { Place }
 
 fn options_for(arguments: Str) -> Options {
   words: List<Text> = arguments.words().map(word => copy word)

@@ -1,5 +1,5 @@
-// When each slice begins and ends. Slices follow the monotonic clock, so a change of the date can't
-// repeat or skip one. The date is only used to label charts.
+// When each slice begins and ends, without --event-time. Slices follow the monotonic clock, so a
+// change of the date can't repeat or skip one. The date is only used to label charts.
 import ./chart { Period }
 import ./durations { SliceDuration }
 import ./window { Span }

@@ -12,7 +12,8 @@ pub type Tally {
   pub readonly reads: Summary,
   pub readonly likes: Summary,
 
-  // Lines of every sort: events, blank lines and rejected ones.
+  // Lines of every sort: events, blank lines and rejected ones. With --event-time, a counter is
+  // given only events.
   pub readonly lines: Size = 0,
   pub readonly rejected: Size = 0,
   pub readonly first_rejection: Rejection? = none,

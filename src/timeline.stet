@@ -1,5 +1,5 @@
-// Decides, from the events' times and their order alone, which slice each one joins, when a slice
-// closes, and whether it gets a chart. Slices are numbered from 1970.
+// With --event-time, decides which slice each event joins, when a slice closes, and whether it gets
+// a chart, from the events' times and their order alone. Slices are numbered from 1970.
 import ./chart { Period }
 import ./durations { Delay, SliceDuration }
 import ./events { Event, EventTime, TimedEvent }

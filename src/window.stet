@@ -1,5 +1,5 @@
 // The rolling window: the tallies of the slices that haven't expired, and how many lines the
-// counters still owe for each. Slices are numbered from 0.
+// counters still owe for each. Slice 0 begins when the worker starts, or with --event-time in 1970.
 import ./counts { Counts }
 import ./events { Kind }
 import ./summary { Capacity, error_is_small, occurrences }
@@ -111,11 +111,11 @@ pub fn Window.new(length: Length) -> Window {
   Window { length }
 }
 
-// The slices that a chart covers now. It starts below 0 until the window has filled.
+// The slices that a chart covers now. It starts below 0 if the window reaches back before slice 0.
 pub fn Window.span(self) -> Span { Span { start: @open - @length, end: @open } }
 
-// Records lines that are about to go to a counter, and returns the slice that they belong to. That
-// is the slice by the clock, unless it was closed after the clock was read.
+// Records lines that go by their arrival, and returns the slice that they belong to. That is the
+// slice by the clock, unless it was closed after the clock was read.
 pub fn Window.admit(edit self, by_clock: Size, lines: Size) -> Size {
   require lines > 0
   claim result == max(by_clock, @open)

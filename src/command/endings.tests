@@ -1,5 +1,4 @@
-// How the worker ends: by the end of its input, a signal or a failure, with which log and exit
-// code.
+// The log and the exit code when the input ends, a signal comes or something fails.
 import tasks
 import unix { SignalKind }
 import server/scenarios { HostProcess, run_command, start_command }
