@@ -37,8 +37,8 @@ None.
 - A title can't be empty, or have half of a surrogate pair. Its composed form, by Unicode 17, is
   compared and ordered byte for byte.
 - An event's other fields are ignored, and a repeated event counts again.
-- A line with over 64 KiB before its line feed is rejected, whatever it holds. Otherwise a blank line
-  is passed over, and any other that isn't an event is rejected. The worker carries on.
+- A blank line is passed over, unless it has over 64 KiB before its line feed, when it's rejected like
+  any other.
 - Reads and likes are charted apart, and are never added up to one score.
 - Places go by the low end of the unrounded range, then by its high end, and then by title. A tie is
   too close. Risers are ranked by their gain, and not by a ratio.
@@ -56,15 +56,15 @@ None.
   were dropped. The worker waits for it before exiting.
 - Nothing is saved, so a restart begins an empty window.
 - A file on standard input is read up to the size that it had at the start.
-- SIGINT, SIGTERM and SIGHUP stop the reading and drop an unfinished line. The worker then has 30 s to
-  publish the final chart, and ends by that signal. A further SIGINT ends it at once. If it's ended
-  before the final chart is made, it logs no total, and doesn't report the lines that it still had.
-- A `--publish` program gets no arguments and no time limit. If it fails, that's logged, and it's run
-  again with the next chart.
+- SIGINT, SIGTERM and SIGHUP stop the reading and drop an unfinished line. After its final chart, the
+  worker ends by that signal. A further SIGINT ends it at once. If it's ended before the final chart is
+  made, it logs no total, and doesn't report the lines that it still had.
+- A `--publish` program gets no arguments. If it fails, that's logged, and it's run again with the next
+  chart.
 
 ### Without `--event-time`
-- Slices are timed from the worker's start. An event's slice goes by the time at which the worker reads
-  it, whatever timestamp it has. So a backlog or a replayed log counts as happening now.
+- Slices are timed from the worker's start, and an event's timestamp is ignored. So a backlog or a
+  replayed log counts as happening now.
 - Each counter logs its first rejected line in a slice, and how many it had.
 - The window keeps rolling after the input ends, and the final chart waits for a late counter until
   that counter's slice expires. A slice that runs its full time is whole, even if the input ended in

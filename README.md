@@ -1,17 +1,52 @@
 # Trending episode counter
-A worker that turns a flood of comic reads and likes into rolling charts, in bounded memory. It
-spreads events across parallel Space-Saving counters, and after each time slice it publishes the top
-titles and the fast risers, each with a range that holds its true count.
+When a new episode of a webcomic comes out, it brings a flood of reads and likes. This worker turns
+that flood into rolling charts of the top titles and the fast risers. It keeps its memory bounded by
+tracking only so many titles, so it publishes each count as a range, and says when two places are too
+close to call.
+
+Each read or like is an *event*. Time is cut into *slices*, of 10 s by default, and after each one the
+worker publishes a chart of the *window*, which is the last 60 slices. A slice *expires* when it leaves
+the window. Several *counters* share the events, in parallel. When a counter has no room for a title,
+it replaces one with the smallest count and remembers the possible error, which is the Space-Saving
+algorithm. A counter is *late* if it still holds events when their chart is due.
+
+## What you can rely on
+The worker reads lines, counts them, makes charts and publishes them, and each of those stages is proved
+by itself. Passing work between them is mostly only tested. So a chart is proved true of the counts
+that reach it, but it's only tested that every event gets that far, in the right slice. The proofs take
+the JSON library's word for what a line says, and stop before a chart is written as JSON.
+
+- **A title's true count is within its published range.** This is proved, as is the bound that a chart
+  gives for the titles that it doesn't list. The same goes for a riser's gain, and for rounded ranges.
+- **A lead is called certain exactly when its range is wholly above all of those below it,** whether
+  their titles are listed or not. This is proved, before rounding and after.
+- **The ranges are narrow.** It's proved that, before rounding, none is wider than the counters' error
+  plus the lines that late counters hold. That error is at most the number of events divided by the
+  number of titles that a counter may track.
+- **An event counts in one slice, and an expired slice counts for nothing.** It's proved that an event is
+  given one slice, that a counter counts each one that it gets once, and that the window keeps nothing
+  of an expired slice. That each event reaches exactly one counter is only tested.
+- **A chart that lacks a late counter's events says that it's partial.** This is proved, and so is that
+  its ranges allow for them. That the chart still comes on time is only tested.
+- **No event is lost without a word.** An event is *lost* if its slice expires before any chart has counted
+  it. It's proved that just those are found as a slice expires. That they reach the log and the exit
+  code is only tested.
+- **A slow publisher gets the newest chart.** It's proved that each new chart replaces any that's still
+  waiting. That the counting doesn't wait for the publisher is only tested. The exception is standard
+  output with `--event-time`, which gets every chart.
+- **Memory is bounded by the options.** It's proved that a counter's counts for a slice never have more
+  titles than the limit, or a title over 512 bytes. The bound on the whole worker is only tested.
+
+[Limits](#limits) says where the worker falls short, and [the last section](#more-on-whats-proved-and-tested)
+has the rest of what's proved and tested. NOTES.md has the finer rules.
 
 ## Running it
-Build it with `stet build -o out/trending`. It reads events from standard input as they happen, a
-line of JSON for each, and prints a line of JSON for each chart.
-
-A title is counted, ordered and published in Unicode's composed form, NFC, so it's the same title in
-composed and decomposed Hangul. Nothing else is merged: case and full-width letters still differ. That
-form may have 512 bytes of UTF-8. An event with a longer title is rejected, and never shortened.
+The worker reads events from standard input as they happen, a line of JSON for each, and prints a line
+of JSON for each chart. To rank episodes, put the episode in the title. This builds it, and gives it
+five events:
 
 ```sh
+stet build -o out/trending
 out/trending --top 2 <<'END'
 {"kind":"read","title":"달빛 12화"}
 {"kind":"read","title":"달빛 12화"}
@@ -20,7 +55,8 @@ out/trending --top 2 <<'END'
 {"kind":"like","title":"탑 3화"}
 END
 ```
-That prints one chart, which is spread over several lines here:
+The input ends within the first slice, so there's one chart. It's spread over several lines here, and
+your `period` will have the time of your own run.
 ```json
 {"slice":0,"period":{"from":"2027-01-08T04:06:54.939019Z","to":"2027-01-08T04:06:54.939605Z"},
  "final":true,"partial":false,"pending":0,
@@ -30,6 +66,7 @@ That prints one chart, which is spread over several lines here:
  "likes":{"events":1,"top":{"places":[
    {"title":"탑 3화","low":1,"high":1,"lead":"certain"}],"others_at_most":0},"rising":null}}
 ```
+The second place is too close to call, because `탑 3화`, which just missed the list, has one read too.
 
 | Field | Meaning |
 |-|-|
@@ -40,7 +77,7 @@ That prints one chart, which is spread over several lines here:
 | `low`, `high` | The range of the title's count, or under `rising`, of its gain |
 | `lead` | `certain` if the range is wholly above that of every title below, listed or not, and otherwise `too_close` |
 | `others_at_most` | No unlisted title is above this |
-| `rising` | Titles that certainly gained in the last `--rise` slices, against as many before them. It's null until the window holds both periods, and on the final chart, whose newest slice may be cut short. With `--event-time`, both periods have to lie after the slice in which the input begins |
+| `rising` | Titles that certainly gained in the last `--rise` slices, against as many before them. It's null until the window holds both periods, and on the final chart, whose newest slice may be cut short |
 
 | Option | Default | Meaning |
 |-|-|-|
@@ -56,23 +93,21 @@ That prints one chart, which is spread over several lines here:
 | `--event-time` | | Puts each event in the slice of its own `at` time, and not of the time when it's read |
 | `--lateness TIME` | a fifth of a slice | With `--event-time`, how long a slice stays open after its end, up to the window's duration |
 
-With `--round 100`, a range of 23,405 to 24,006 is published as 23,400 to 24,100. The same titles are
-listed in the same order, even if a `low` becomes 0, and gains come from the unrounded counts. `events`,
-`pending` and the log aren't rounded. `lead` goes by the rounded ranges, so it's `too_close` where they
-overlap or touch, even if it would be `certain` without the option.
+**Titles.** A title is counted, ordered and published in Unicode's composed form, NFC, so it's the same
+title in composed and decomposed Hangul. Nothing else is merged, so case and full-width letters still
+differ.
 
-While the publisher is busy, only the newest chart is kept for it, except as the next section says.
-Charts that are already in a pipe can't be taken back, so give a slow consumer its charts by
-`--publish`. Keep the log, which goes to standard error, out of the charts' pipe, or a message may
-land in the middle of a long chart.
+**Rounding.** With `--round 100`, a range of 23,405 to 24,006 is published as 23,400 to 24,100. The same
+titles are listed in the same order, even if a `low` becomes 0, and gains come from the unrounded counts.
+`events`, `pending` and the log aren't rounded. `lead` goes by the rounded ranges, so it's `too_close`
+where they overlap or touch, even if it would be `certain` without the option.
 
-A line is lost if its slice expires before any chart has counted it, because a counter was late or no
-chart was made in time. The log says how many as it happens, and `lines lost in all: N` at the end.
+**The log.** The worker writes to standard error when it rejects a line that isn't an event, and when it
+loses lines because a counter was late or no chart was made in time. It carries on, and gives the
+totals at the end, as in `lines lost in all: 3`.
 
-The exit code is 1 if any line was rejected or lost, 2 for a wrong option or unreadable input, and 3 if
-standard output failed or the final chart wasn't published. If several apply, it's the highest.
-
-On four cores, with the default counters and window, it counted 200 million events in 16 s and 60 MB.
+**The exit code** is 1 if any line was rejected or lost, 2 for a wrong option or unreadable input, and 3
+if standard output failed or the final chart wasn't published. If several apply, it's the highest.
 
 ## Charting by event time, and replaying a log
 With `--event-time`, each event needs `at`, an RFC 3339 time with its zone. The charts then follow the
@@ -85,8 +120,9 @@ out/trending --event-time --window 2 <<'END'
 {"kind":"read","title":"달빛 11화","at":"2026-02-28T23:59:58+09:00"}
 END
 ```
-The second line closes the slice before midnight. The third is a straggler, which joins that slice in
-the next chart. The two charts begin like this:
+The second line *closes* the slice before midnight, so that slice gets its chart. The third is a
+*straggler*, an event whose slice has already closed, and joins that slice in the next chart. The two
+charts begin like this:
 ```text
 {"slice":177229079,"period":{"from":"2026-02-28T14:59:50.000Z","to":"2026-02-28T15:00:00.000Z"},
  "final":false,"partial":false,"pending":0,"reads":{"events":1,…
@@ -96,14 +132,15 @@ the next chart. The two charts begin like this:
 To refill the window after a restart, send the end of the log before the live events, through one
 pipe, as in `tail -n 1000000 -F events.log | out/trending --event-time --publish ./upload`.
 
-- Slices are numbered from 1970. One closes when an event is read whose time is at or after its end
-  plus `--lateness`, or when the input ends. Waiting closes nothing.
-- Each slice that closes gets a chart of the events in its window that came before the closing line,
-  unless there are none. A straggler that no later chart can cover is lost.
+- Slice n begins n slice lengths after 1970. It closes when an event is read whose time is at or after
+  its end plus `--lateness`, or when the input ends. Waiting closes nothing.
+- Each slice that closes gets a chart, in order, of the events in its window that came before the
+  closing line, unless there are none. A straggler that no later chart can cover is lost.
 - The input begins in the slice of the latest time among its first ten events, leaving out blank and
-  rejected lines. Risers are only measured after that slice, so fewer than ten events have none.
-- An event is rejected if its time is before 1970, or more than `--lateness` ahead of the system's
-  clock. Rejections are logged once in each slice of real time. Blank and rejected lines are never lost.
+  rejected lines. Both of the periods that risers compare have to lie after that slice, so fewer than
+  ten events have no risers.
+- An event is rejected if its time is missing, unreadable, before 1970, or more than `--lateness` ahead
+  of the system's clock. Blank and rejected lines are never lost.
 - Standard output gets every chart, so a long window or a slow reader slows the worker down.
 - A `--publish` program is owed only the newest chart and the final one. The others may never be worked
   out, which loses no event. Each that it gets has the events that standard output's would have, unless
@@ -111,49 +148,82 @@ pipe, as in `tail -n 1000000 -F events.log | out/trending --event-time --publish
 - A chart waits `--grace` of real time for late counters. The final one waits for up to the window's
   duration, and what they still hold then is lost.
 
-**Two limits:**
-- If the first ten events are all stragglers, there can still be false risers.
+## Limits
+**Input**
+- A line may have 64 KiB as it's written, and a title 512 bytes of UTF-8 once it's composed. An event
+  that's over either limit is rejected, and never shortened.
+- Without `--event-time`, input that can't be read at all still publishes an empty final chart, with
+  exit code 2. That chart would replace a site's last good one.
+
+**Publishing and stopping**
+- A `--publish` program can't use the terminal, as it would to ask for a password. It has no time limit,
+  so one that may hang should set its own.
+- With `--event-time`, a failed upload isn't tried again until another slice closes.
+- Charts that are already in a pipe can't be taken back, so give a slow consumer its charts by
+  `--publish`. Keep the log out of the charts' pipe, or a message may land in the middle of a long chart.
+- After SIGINT, SIGTERM or SIGHUP, the worker has 30 s to publish its final chart. That may run out first
+  with a slow `--publish` program. With `--event-time` and standard output, it may also run out given a
+  slow reader or many open slices.
+- `--grace 0s` can make charts partial even when the counters are all but idle.
+
+**Misleading times, with `--event-time`**
+- If the first ten events are all stragglers, there can be false risers.
 - In an old log, one time that's far ahead of its neighbors closes slices early, so the events after
   it may be lost. The system's clock only guards against times that are still to come.
+- With a long `--lateness`, one time that's nearly that far ahead moves the final chart past the real
+  events.
 
-On four cores, it replayed 20 million events from ten minutes in 2 s and 56 MB, and as many from three
-hours, which make 1,081 charts, in 15 s. Stragglers start new tallies after each chart, so memory is
-bounded by the square of `--window`, and not by the input. With every title different, and the times
-shuffled over the whole default window, it took 930 MB, and a second for each chart.
+**Speed and memory,** as measured on four cores
+- With the default options, the worker counted 200 million events in 16 s and 60 MB. Titles that aren't
+  Latin or composed Hangul take longer to count.
+- With `--event-time`, it replayed 20 million events from ten minutes in 2 s and 56 MB. As many from
+  three hours, which make 1,081 charts, took 15 s.
+- Stragglers need new counts after each chart, so memory is bounded by the square of `--window`. With
+  every title different, and the times shuffled over the whole default window, it took 930 MB, and a
+  second for each chart.
+- Closing a slice takes longer in a longer window. With `--event-time` and `--publish`, a day's log of a
+  million reads refilled `--window 8640` in 2 s, but `--slice 1s --window 86400` in 15 s. At 20,000
+  events a second with `--slice 100ms --window 6000`, live charts stayed under 2 s old, in 830 MB.
 
-With `--publish`, a day's log of a million reads refilled `--window 8640` in 2 s. Closing a slice still
-takes longer in a longer window, so with `--slice 1s --window 86400` it took 15 s. At 20,000 events a
-second with `--slice 100ms --window 6000`, live charts stayed under 2 s old, in 830 MB.
+## More on what's proved and tested
+`stet prove --thorough` proves the claims, and `stet test --thorough --scripts` runs the tests. Each
+module's tests are beside it in src/, the whole command's are in src/command/, and the scripts in test/
+run the built program.
 
-## What's proved
-The worker reads lines, counts them, makes charts and publishes them, and each of those stages is
-proved by itself. These gaps apply to all of the rules below:
-- Passing work from one stage to the next is mostly only tested. So a chart is proved true of the
-  counts that reach it, but that every event gets that far, in the right slice, is only tested.
-- The proofs take the JSON library's word for what a line says, and stop before a chart's JSON.
+### Also proved
+The gaps that were named above the promises apply to these too.
 
-A line is *recorded* under its slice before it goes to a counter. A *tally* is a counter's counts for
-one slice, which it *hands in* for the charts to use.
-
-**Reading lines** (src/lines.stet)
+**Each line is read and judged once.**
 - However the input is split into reads, each line is passed on once, with its own number, as soon as
-  its line feed has come.
-- A line is passed on unchanged, except that one over 64 KiB may be cut short. It's then still too long.
-- No more of an unfinished line is kept than 64 KiB and one byte, or one read if that's more.
+  its line feed has come. It's unchanged, except that one over 64 KiB may be cut short, and is then
+  still too long. No more of an unfinished line is kept than 64 KiB and one byte, or one read if that's
+  more.
+- A line of at most 64 KiB is accepted exactly when it's an event. With `--event-time`, its time also has
+  to be from 1970 up to `--lateness` ahead of the clock. Its title is composed before it's counted, and
+  before its size is judged.
+- Without `--event-time`, a counter takes each line that it gets as an event, as blank or as rejected. It
+  keeps its first rejection for the log, with that line's number, and adds all of them to the total.
+- An event is counted under its own kind and title, and only a title with the smallest count is replaced.
 
-**Counting** (src/tally.stet, src/summary.stet)
-- A tally counts each event that it's given once, under its own kind and title.
-- In both modes, a line's title is composed before it's counted, and before its size is judged. That
-  composing gives NFC is only tested.
-- It tracks at most `--capacity` titles of a kind, none over 512 bytes, and replaces only one with the
-  smallest count. Its error is at most its number of events divided by the capacity.
-- Each line that a counter gets is taken once: as an event, as blank or as rejected. The rejection
-  that's kept for the log is the tally's first, with its line's number. With `--event-time`, counting
-  and numbering the rejected lines is only tested.
+**A chart is orderly, and leaves out no clear leader.** These hold before rounding.
+- `events` is the number of events of that kind that the counters have handed in for the window.
+  `pending` is the lines that were sent to them for the window, less those that they've handed in.
+- A list is in order, and has at most `--top` places. No title is in it twice or is over 512 bytes,
+  and every `low` is above 0.
+- A list's *margin* is the pending lines plus the counters' error, over the slices that it's made from.
+  `others_at_most` is at most the margin above the last place's `low`, or above 0 if the list isn't full.
+  It's also at most the margin above the highest true count or gain of an unlisted title, or above 0 if
+  that's more.
+- `rising` is there exactly when the chart isn't final, the window holds both periods, and neither
+  starts before the first whole slice.
 
-**Event time** (src/events.stet, src/timeline.stet)
-- A line of at most 64 KiB is accepted exactly when it's an event whose time is from 1970 up to
-  `--lateness` ahead of the clock.
+**Rounding only widens the ranges.**
+- Every `low`, `high` and `others_at_most` that's published is a multiple of `--round`, and less than
+  that away from its unrounded value. The same titles are listed in the same order, and nothing else
+  changes except leads.
+- A lead that was too close never becomes certain, and rounding to 1 changes nothing.
+
+**With `--event-time`, slices follow the events' times.**
 - A time is late enough to close a slice exactly when it's at or after the slice's end plus the lateness.
 - An event is kept for the slice that its own time names, and no other. It's turned away as lost
   exactly when that slice is too old for the next chart.
@@ -162,80 +232,47 @@ one slice, which it *hands in* for the charts to use.
 - The first whole slice is the one after that of the latest time among the first ten events. Until
   the tenth has come, there's none.
 
-**The window, late counters and lost lines** (src/window.stet, src/ledger.stet)
-- The window keeps nothing of an expired slice, and drops no other slice's tally.
-- Without `--event-time`, each line is queued for the counters once, for one slice that's still open.
-- `pending` is the lines recorded for a chart's slices, less those in the tallies handed in. A chart is
-  partial exactly when there are some.
-- When a slice expires, just those of its lines that no chart has counted are added to the lost lines.
-  The total in the log is only tested, and with `--event-time` it has other losses added to it.
+**Counts and charts aren't dropped on the way.**
+- The window drops no counts of a slice that hasn't expired.
 - Without `--event-time`, a chart is final exactly when the input has ended, no line is pending, and
   neither that end nor any line is in a later slice. The publisher isn't told that the charts are over
   until the final one is made.
-
-**Charts, before rounding** (src/chart.stet)
-- `events` is the number of events of that kind in the window's tallies.
-- Each title's true count is within its range, or at most `others_at_most` if it isn't listed,
-  whichever titles the pending lines turn out to be for. The same goes for gains under `rising`.
-- A lead is `certain` exactly when its range is above all those below it, and above `others_at_most`.
-- A list is in order, and has at most `--top` places. No title is in it twice or is over 512 bytes,
-  and every `low` is above 0.
-- `rising` is there exactly when the chart isn't final, the window holds both periods, and neither
-  starts before the first whole slice. With no such slice it's null. Passing that slice on to
-  the chart is only tested.
-- No range is wider than the *margin*, which is the pending lines plus the counters' error, over the
-  slices that the list is made from. That error is at most their events divided by `--capacity`.
-- A clear leader can't be left out: `others_at_most` is at most the margin above the last place's
-  `low`, or above 0 if the list isn't full. It's also at most the margin above the highest true count
-  or gain of an unlisted title, or above 0 if that's more.
-
-**Rounding** (src/ranking.stet, src/chart.stet, src/main.stet)
-- Every `low`, `high` and `others_at_most` that's published is a multiple of `--round`, and less than
-  that away from its unrounded value. Ranges only widen, so true counts stay in them.
-- The same titles are listed in the same order, and nothing else changes except leads.
-- A lead is `certain` exactly when its rounded range is above all those below it, and never if it was
-  too close before. Rounding to 1 changes nothing.
-
-**Publishing and logging** (both workers, src/outbox.stet, src/messages.stet)
 - With `--event-time`, a chart that's waiting to be worked out is dropped only if the publisher
-  isn't owed every chart, and another then takes its place. That standard output is owed every chart,
-  and that the other one is newer, are only tested.
-- Each chart that's made is left for the publisher unchanged, in place of any that's still waiting.
-- The publisher can take a chart only once, and isn't told to stop while one is waiting for it.
-- Only the logger writes to the log, and at most 1,000 messages wait for it. A `--publish` program
-  writes its own errors there directly.
+  isn't owed every chart, and another then takes its place.
+- Each chart that's made is left for the publisher unchanged. The publisher can take it only once, and
+  isn't told to stop while one is waiting for it.
+- Of the stages, only the logger writes to the log, and at most 1,000 messages wait for it. A
+  `--publish` program writes its own errors there directly.
 
-## What's checked at run time
+### Checked at run time
 The worker panics if one of these fails, which only a bug could cause.
-- Without `--event-time`, lines are added to a tally of their own slice. No more lines are handed in
-  than were recorded.
-- Slices close in order, the input ends once, and no line is recorded after that, or for an expired slice.
-- Arithmetic that isn't proved to fit.
+- Without `--event-time`, lines are added to the counts of their own slice, the input ends once, and no
+  line comes after that.
+- Slices close in order, no line is sent to a counter for an expired slice, and the counters hand in no
+  more lines than they were sent.
+- Arithmetic that isn't proved to fit doesn't overflow.
 
-## What's only tested
-- The options and their defaults, and that they reach the counters and the charts.
-- Reading standard input, which JSON is an event, writing a chart's JSON, its `period`, the log and
-  the exit codes. Generated input, split into reads of many sizes, is compared with a plain count.
-- That composing a title gives what the Unicode library does. Latin letters and Hangul syllables skip
-  the library for speed, and that's tried on every character. Runs with drawn spellings are compared.
-- All that the threads do together: that each line reaches exactly one counter and its tally is
-  handed in, that a full queue slows the reader and loses nothing, that slices close on time, that
-  neither a late counter nor a slow publisher holds up the charts, and that out-of-date charts are
-  skipped after a stall. Whole runs are compared with exact counts, in simulation with stalls and many
-  thread orders, and in test/flood.py with the real program.
-- That the lost lines reach the log and the exit code. The log is compared with what the charts lack, in
-  generated runs with late counters, slow publishers and stalls, and the total is tried on each ending.
-- That a log that nobody reads holds up neither the counting nor the charts.
-- That a counter puts a slice's backlog into one tally, even after the slice's end.
-- That only the final chart's newest slice can be cut short, so that risers are of whole slices.
-- With `--event-time`, all that joins the proved parts: that a chart has just the events before its
-  closing line however fast they came, its `period`, which chart is final, that a steady feed has
-  no risers, the waits for late counters, and that each event is counted or reported as lost.
-  Whole runs are compared with slow models, in simulation and in test/replay.py.
-- With `--event-time`, that standard output gets every chart, that rejections reach the log on time,
-  and that endless stragglers take no more memory.
-- With `--event-time`, that charts that are slow to work out hold up neither the sender nor a
-  `--publish` program's newest chart, and that skipping them changes no other chart and no loss.
-  test/fresh.py times a live feed, a signal and a day's replay with the real program.
-- That a final chart does come, after the end of the input, a failed read or a signal.
-- Which chart each run of a `--publish` program gets, and what happens when it fails.
+### Only tested
+- **The command.** The tests try the options and their defaults, reading standard input, which JSON is an
+  event, a chart's JSON and its `period`, the log and the exit codes. Generated input, split into reads of
+  many sizes, is compared with a plain count.
+- **Composing.** A title comes out as the Unicode library composes it. Latin letters and Hangul
+  syllables skip the library for speed, and that's tried on every character.
+- **The threads.** A full queue slows the reader and loses nothing. Slices close on time, and only the
+  final chart's newest one can be cut short. A counter keeps one set of counts for a slice's backlog,
+  even after the slice's end. No late counter, slow publisher or unread log holds up the charts, and
+  out-of-date ones are skipped after a stall. Whole runs are compared with exact counts, in simulation
+  with stalls and many thread orders, and in test/flood.py with the real program.
+- **Losses.** The log and its total are compared with what the charts lack, in generated runs with late
+  counters, slow publishers and stalls.
+- **Endings.** A final chart does come after the end of the input, a failed read or a signal. The tests
+  also try which chart each run of a `--publish` program gets, and what happens when it fails.
+- **Joining the proved parts of `--event-time`.** A chart has just the events before its closing line,
+  however fast they came, and is told the first whole slice, so a steady feed has no risers. The right
+  chart is final, each waits as long as it should for late counters, and each event is counted or
+  reported as lost. Rejected lines are counted, numbered and logged on time. Standard output gets every
+  chart, and endless stragglers take no more memory. Whole runs are compared with slow models, in
+  simulation and in test/replay.py.
+- **Fresh charts with `--event-time`.** Charts that are slow to work out hold up neither the sender nor a
+  `--publish` program's newest chart. One is skipped only for a newer one, and that changes no other
+  chart and no loss. test/fresh.py times a live feed, a signal and a day's replay with the real program.
